@@ -1,0 +1,17 @@
+# Notes
+
+## Open questions about the spec
+1. **When is a case open?** The spec has no record that settles a case. Here a chargeback puts its amount in dispute, a representment takes its own amount out, and a second chargeback puts its own back. A case is open while any of it is in dispute, so one that nobody answers stays open.
+2. **How long is the deadline?** The spec gives no number of days and no holidays, so the team has to set both.
+3. **"Arrives after" or "dated after" the deadline?** The spec says both. Here only the representment's own date counts, so merging a file late never voids anything.
+4. **Whose reference is it?** Here a reference belongs to its acquirer, so two acquirers that happen to use the same one don't lose a chargeback. Within one acquirer, the spec is taken at its word: the same reference, cycle and amount is a duplicate even if it names another transaction.
+5. **May an answer be for more than it answers?** Here it may not, though a change in an exchange rate could cause that. All amounts are taken to be in one currency.
+
+## Rules that must always hold
+1. A re-sent record is never counted twice: one with the same acquirer reference, cycle and amount as one in the book changes nothing.
+2. A case only moves forward, a step at a time: chargeback, representment, second chargeback.
+3. A representment that's dated after its deadline is voided, and never moves money. One that's in time is never voided.
+4. The total disputed amount is the sum of the open cases, to the cent.
+5. No case has more in dispute than was charged back, or less than nothing.
+6. No record is lost: each is in the report, and nothing leaves a case's history.
+7. The same files give the same book, whichever is read fastest, and a run that fails leaves the book whole.
