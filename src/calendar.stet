@@ -1,0 +1,47 @@
+// Counts business days, to find the deadline for answering a chargeback.
+import time { Date, DayNumber }
+
+pub type ResponseDays = Int where it >= 1
+
+pub type Calendar { response_days: ResponseDays, holidays: Set<DayNumber> }
+
+const last_day = 2_932_896  // 9999-12-31
+
+pub fn Calendar.new(response_days: ResponseDays, holidays: [Date]) -> Calendar {
+  Calendar { response_days, holidays: Set.of(holidays.map(holiday => holiday.day_number())) }
+}
+
+fn Calendar.is_business_day(self, day: DayNumber) -> Bool {
+  weekday = (day + 3).floor_mod(7)  // Day 0 was a Thursday, and this makes Monday 0.
+  weekday < 5 and not @holidays.has(day)
+}
+
+// Counts the business days after `since`, up to and including `last`.
+spec fn Calendar.business_days(self, since: DayNumber, last: DayNumber) -> Int {
+  decreases max(last - since, 0)
+
+  if last <= since { return 0 }
+  @business_days(since, last - 1) + if @is_business_day(last) { 1 } else { 0 }
+}
+
+// Returns the last day on which a chargeback may be answered, or none if that's after the year
+// 9999. The chargeback's own day isn't counted.
+pub fn Calendar.deadline(self, charged_back: Date) -> Date? {
+  claim match result {
+    some(deadline) => @is_business_day(deadline.day_number())
+      and @business_days(charged_back.day_number(), deadline.day_number()) == @response_days
+    none => @business_days(charged_back.day_number(), last_day) < @response_days
+  }
+
+  first = charged_back.day_number()
+  var day = first, counted = 0
+  while day < last_day {
+    invariant first <= day and counted == @business_days(first, day) and counted < @response_days
+
+    day += 1
+    if @is_business_day(day) { counted += 1 }
+    if counted == @response_days { return Date.from_day_number(day) }
+  }
+
+  none
+}
