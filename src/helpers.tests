@@ -1,7 +1,12 @@
 // Helpers that the tests share.
 import time { Date }
+import ./records { Cents, Entry, Id }
 
 pub fn date(text: Str) -> Date { Date.parse(text) else panic("that's a date") }
 
 // 2027-01-04 is a Monday.
 pub fn january(day: Int) -> Date { Date.of(2027, 1, day) else panic("that's a day in January") }
+
+pub fn entry(reference: Id, cents: Cents, day: Int) -> Entry {
+  Entry { acquirer: "north", reference, cents, date: january(day) }
+}

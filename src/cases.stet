@@ -1,0 +1,93 @@
+// One card transaction's dispute, and the rules for its cycles.
+import time { Date }
+import ./records { Cycle, Entry, Outcome, Rejection }
+
+pub type Case {
+  pub readonly chargeback: Entry,
+  pub readonly deadline: Date,
+  pub readonly representment: Entry? = none,
+  pub readonly second_chargeback: Entry? = none,
+  pub readonly voided: List<Entry> = [],  // Representments that were late.
+}
+  // A representment only stands if it was in time, and only a late one is voided.
+  claim if @representment is some(answer) {
+    answer.date <= @deadline and answer.cents <= @chargeback.cents
+  }
+  claim every late in @voided { late.date > @deadline }
+
+  // A second cycle only comes after a representment.
+  claim if @second_chargeback is some(second) {
+    @representment is some(answer) and second.date >= answer.date and second.cents <= answer.cents
+  }
+
+pub fn Case.new(chargeback: Entry, deadline: Date) -> Case { Case { chargeback, deadline } }
+
+pub fn Case.cycle(self) -> Cycle {
+  if @second_chargeback is not none { return :second_chargeback }
+  if @representment is not none { :representment } else { :chargeback }
+}
+
+pub fn Case.disputed_cents(self) -> Int {
+  claim 0 <= result <= @chargeback.cents
+
+  @chargeback.cents - (@representment?.cents else 0) + (@second_chargeback?.cents else 0)
+}
+
+pub fn Case.is_open(self) -> Bool { @disputed_cents() > 0 }
+
+// Whether this case is `earlier`, with nothing taken out of its history or changed.
+pub spec fn Case.continues(self, earlier: Case) -> Bool {
+  @chargeback == earlier.chargeback
+    and @deadline == earlier.deadline
+    and (earlier.representment is none or @representment == earlier.representment)
+    and (earlier.second_chargeback is none or @second_chargeback == earlier.second_chargeback)
+    and every late in earlier.voided { @voided.has(late) }
+}
+
+// Whether this record is a fair next step for the case.
+pub spec fn Case.awaits(self, cycle: Cycle, entry: Entry) -> Bool {
+  match (cycle, @representment, @second_chargeback) {
+    (:representment, none, none) =>
+      @chargeback.date <= entry.date <= @deadline and entry.cents <= @chargeback.cents
+    (:second_chargeback, some(answer), none) =>
+      answer.date <= entry.date and entry.cents <= answer.cents
+    else => false
+  }
+}
+
+// Takes a record that's known not to be a duplicate.
+pub fn Case.add(edit self, cycle: Cycle, entry: Entry) -> Outcome {
+  claim @continues(old self)
+  claim (result is :new_cycle) == (old self).awaits(cycle, entry)
+  claim (result is :voided(_)) == (cycle is :representment and entry.date > @deadline)
+  claim match result {
+    :new_cycle => @cycle() == cycle and cycle.step == (old self).cycle().step + 1
+    :voided(_) => self == Case { ..old self, voided: @voided } and @voided == old @voided + [entry]
+    :rejected(_) => self == old self
+    :new_case | :duplicate(_) => false
+  }
+
+  if cycle is :representment and entry.date > @deadline {
+    @voided.push(entry)
+    return :voided(@deadline)
+  }
+
+  if cycle.step <= @cycle().step { return :rejected(:cycle_passed) }
+
+  if cycle is :representment {
+    if check_answer(entry, @chargeback) is some(reason) { return :rejected(reason) }
+    @representment = entry
+  } else {
+    representment = @representment else return :rejected(:no_representment)
+    if check_answer(entry, representment) is some(reason) { return :rejected(reason) }
+    @second_chargeback = entry
+  }
+
+  :new_cycle
+}
+
+// Returns the reason why `answer` can't follow `answered`, if there is one.
+fn check_answer(answer: Entry, answered: Entry) -> Rejection? {
+  if answer.date < answered.date { return :too_early }
+  if answer.cents > answered.cents { :too_large } else { none }
+}

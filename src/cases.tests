@@ -1,0 +1,50 @@
+import ./helpers { entry, january }
+
+// 100.00 was charged back on the 4th, and may be answered until the 11th.
+fn charged_back() -> Case { Case(entry("R1", 100_00, 4), january(11)) }
+
+test "a representment closes a case, and a second chargeback opens it again" {
+  var case = charged_back()
+  expect case.is_open() and case.disputed_cents() == 100_00
+  expect case.add(:representment, entry("R1", 100_00, each(4, 11))) == :new_cycle
+  expect not case.is_open() and case.cycle() == :representment
+  expect case.add(:second_chargeback, entry("R1", 100_00, each(11, 29))) == :new_cycle
+  expect case.disputed_cents() == 100_00 and case.cycle() == :second_chargeback
+}
+
+test "a partial answer moves only its own amount" {
+  var case = charged_back()
+  expect case.add(:representment, entry("R1", 60_00, 5)) == :new_cycle
+  expect case.is_open() and case.disputed_cents() == 40_00
+  expect case.add(:second_chargeback, entry("R1", 25_00, 6)) == :new_cycle
+  expect case.disputed_cents() == 65_00
+}
+
+test "a representment that's a day late is voided, and can't lead to a second cycle" {
+  var case = charged_back()
+  expect case.add(:representment, entry("R1", each(100_00, 200_00), 12)) == :voided(january(11))
+  expect case.disputed_cents() == 100_00 and case.voided.size == 1
+  expect case.add(:second_chargeback, entry("R1", 100_00, 13)) == :rejected(:no_representment)
+}
+
+test "a voided representment doesn't block one that was in time" {
+  var case = charged_back()
+  _ = case.add(:representment, entry("R1", 100_00, 12))
+  expect case.add(:representment, entry("R2", 100_00, 8)) == :new_cycle
+}
+
+test "no cycle comes twice" {
+  var case = charged_back()
+  _ = case.add(:representment, entry("R1", 50_00, 5))
+  _ = case.add(:second_chargeback, entry("R1", 50_00, 6))
+  expect case.add(each(Cycle.all), entry("R2", 10_00, 7)) == :rejected(:cycle_passed)
+}
+
+test "an answer can't be earlier or larger than what it answers" {
+  var case = charged_back()
+  expect case.add(:representment, entry("R1", 100_00, 3)) == :rejected(:too_early)
+  expect case.add(:representment, entry("R1", 100_01, 5)) == :rejected(:too_large)
+  _ = case.add(:representment, entry("R1", 60_00, 6))
+  expect case.add(:second_chargeback, entry("R1", 60_00, 5)) == :rejected(:too_early)
+  expect case.add(:second_chargeback, entry("R1", 60_01, 7)) == :rejected(:too_large)
+}

@@ -1,0 +1,36 @@
+// What an acquirer sends, whatever its layout, and what can become of it.
+import time { Date }
+
+// The name of a transaction, a reference or an acquirer. It's safe to print.
+pub type Id = Text
+  where it.size > 0 and it.bytes.all(byte => byte is ' '..='~'),
+    "must be printable ASCII, and not empty"
+
+pub type Cents = Int where it > 0
+
+pub table Cycle     | step: Int | title: Str {
+  chargeback        | 1         | "chargeback"
+  representment     | 2         | "representment"
+  second_chargeback | 3         | "second chargeback"
+}
+
+// The part of a record that a case keeps.
+pub data Entry { acquirer: Id, reference: Id, cents: Cents, date: Date }
+
+pub data Record { transaction: Id, cycle: Cycle, entry: Entry }
+
+pub type Outcome =
+  | new_case
+  | new_cycle
+  | duplicate(original_transaction: Id)
+  | voided(deadline: Date)
+  | rejected(Rejection)
+
+pub table Rejection | message: Str {
+  no_case           | "the transaction has no chargeback"
+  no_deadline       | "its deadline would be after the year 9999"
+  cycle_passed      | "the case has already had this cycle"
+  no_representment  | "the case has no representment that stands"
+  too_early         | "it's dated before the record that it answers"
+  too_large         | "it's for more than the record that it answers"
+}
