@@ -1,6 +1,6 @@
 // One card transaction's dispute, and the rules for its cycles.
 import time { Date }
-import ./records { Cycle, Entry, Outcome, Rejection }
+import ./records { Cycle, Entry, Outcome, RecordKey, Rejection }
 
 pub type Case {
   pub readonly chargeback: Entry,
@@ -34,6 +34,14 @@ pub fn Case.disputed_cents(self) -> Int {
 }
 
 pub fn Case.is_open(self) -> Bool { @disputed_cents() > 0 }
+
+// Whether the case's history has a record with this key, even a voided one.
+pub spec fn Case.has(self, key: RecordKey) -> Bool {
+  @chargeback.key(:chargeback) == key
+    or (@representment is some(answer) and answer.key(:representment) == key)
+    or (@second_chargeback is some(second) and second.key(:second_chargeback) == key)
+    or any late in @voided { late.key(:representment) == key }
+}
 
 // Whether this case is `earlier`, with nothing taken out of its history or changed.
 pub spec fn Case.continues(self, earlier: Case) -> Bool {

@@ -1,6 +1,6 @@
 // Helpers that the tests share.
 import time { Date }
-import ./records { Cents, Entry, Id }
+import ./records { Cents, Cycle, Entry, Id, Record }
 
 pub fn date(text: Str) -> Date { Date.parse(text) else panic("that's a date") }
 
@@ -9,4 +9,8 @@ pub fn january(day: Int) -> Date { Date.of(2027, 1, day) else panic("that's a da
 
 pub fn entry(reference: Id, cents: Cents, day: Int) -> Entry {
   Entry { acquirer: "north", reference, cents, date: january(day) }
+}
+
+pub fn record(transaction: Id, cycle: Cycle, reference: Id, cents: Cents, day: Int) -> Record {
+  Record { transaction, cycle, entry: entry(reference, cents, day) }
 }

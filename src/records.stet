@@ -19,6 +19,15 @@ pub data Entry { acquirer: Id, reference: Id, cents: Cents, date: Date }
 
 pub data Record { transaction: Id, cycle: Cycle, entry: Entry }
 
+// Two records with the same key are one record that was sent twice.
+pub data RecordKey { acquirer: Id, reference: Id, cycle: Cycle, cents: Cents }
+
+pub fn Entry.key(self, cycle: Cycle) -> RecordKey {
+  RecordKey { acquirer: @acquirer, reference: @reference, cycle, cents: @cents }
+}
+
+pub fn Record.key(self) -> RecordKey { @entry.key(@cycle) }
+
 pub type Outcome =
   | new_case
   | new_cycle

@@ -1,0 +1,97 @@
+// The case book: every case by its card transaction, and the total that's in dispute.
+import maps
+import ./calendar { Calendar }
+import ./cases { Case }
+import ./records { Id, RecordKey, Outcome, Record }
+
+pub type Book {
+  pub readonly cases: Map<Id, Case> = Map(),
+  pub readonly disputed_cents: i128 = 0,
+  filed_under: Map<RecordKey, Id> = Map(),  // The transaction whose case has each record.
+}
+  claim @disputed_cents
+    == maps.sum(@cases, case => if case.is_open() { case.disputed_cents() } else { 0 })
+
+  // `filed_under` has every record of every case, and no others.
+  claim every transaction, case in @cases {
+    every key: RecordKey {
+      if case.has(key) { @filed_under.get(key) == transaction }
+    }
+  }
+  claim every key, transaction in @filed_under {
+    @cases.get(transaction) is some(case) and case.has(key)
+  }
+
+pub fn Book.new() -> Book { Book {} }
+
+pub fn Book.open_cases(self) -> Int { @cases.count((_, case) => case.is_open()) }
+
+spec fn Book.has(self, key: RecordKey) -> Bool {
+  any _, case in @cases { case.has(key) }
+}
+
+pub fn Book.add(edit self, record: Record, calendar: Calendar) -> Outcome {
+  // A duplicate is any record that's already in a case's history, and it changes nothing.
+  claim (result is :duplicate(_)) == (old self).has(record.key())
+  claim if result is :duplicate(_) | :rejected(_) {
+    identical(self, old self)
+  } else {
+    @has(record.key())
+  }
+
+  // No history is lost, and no other transaction's case is touched.
+  claim every transaction, was in old @cases {
+    @cases.get(transaction) is some(case) and case.continues(was)
+  }
+
+  claim every other: Id {
+    other == record.transaction or @cases.get(other) == (old @cases).get(other)
+  }
+
+  // What a new record does to its own case.
+  claim result is :duplicate(_) or match (old @cases).get(record.transaction) {
+    some(was) => (result is :new_cycle) == was.awaits(record.cycle, record.entry)
+      and (result is :voided(_))
+        == (record.cycle is :representment and record.entry.date > was.deadline)
+    none => if record.cycle is :chargeback
+        and calendar.deadline(record.entry.date) is some(deadline) {
+      result is :new_case and @cases.get(record.transaction) == Case(record.entry, deadline)
+    } else {
+      result is :rejected(_)
+    }
+  }
+
+  // The money that moves.
+  claim @disputed_cents - old @disputed_cents == match result {
+    :new_case | :new_cycle => if record.cycle is :representment {
+      -record.entry.cents
+    } else {
+      record.entry.cents
+    }
+    :duplicate(_) | :voided(_) | :rejected(_) => 0
+  }
+
+  key = record.key()
+  if @filed_under.get(key) is some(transaction) { return :duplicate(transaction) }
+
+  edit case = @cases.get(record.transaction) else return @open_case(record, calendar)
+  cents_before = case.disputed_cents()
+  outcome = case.add(record.cycle, record.entry)
+  if outcome is :rejected(_) { return outcome }
+
+  @disputed_cents += case.disputed_cents() - cents_before
+  @filed_under[key] = record.transaction
+  outcome
+}
+
+fn Book.open_case(edit self, record: Record, calendar: Calendar) -> Outcome {
+  proved require not @cases.has(record.transaction) and not @filed_under.has(record.key())
+
+  if record.cycle is not :chargeback { return :rejected(:no_case) }
+  deadline = calendar.deadline(record.entry.date) else return :rejected(:no_deadline)
+
+  @cases[record.transaction] = Case(record.entry, deadline)
+  @disputed_cents += record.entry.cents
+  @filed_under[record.key()] = record.transaction
+  :new_case
+}

@@ -1,0 +1,62 @@
+import ./helpers { date, january, record }
+
+fn Book.add_record(edit self, sent: Record) -> Outcome { @add(sent, Calendar(5, [])) }
+
+fn book_with_case() -> Book {
+  var book = Book()
+  expect book.add_record(record("T1", :chargeback, "R1", 100_00, 4)) == :new_case
+  book
+}
+
+test "a second cycle with the same reference and amount isn't a duplicate" {
+  var book = book_with_case()
+  expect book.add_record(record("T1", :representment, "R1", 100_00, 6)) == :new_cycle
+  expect book.disputed_cents == 0 and book.open_cases() == 0
+  expect book.add_record(record("T1", :chargeback, "R1", 100_00, 8)) == :duplicate("T1")
+  expect book.add_record(record("T1", :second_chargeback, "R1", 100_00, 8)) == :new_cycle
+  expect book.disputed_cents == 100_00 and book.open_cases() == 1
+}
+
+test "a re-sent record is a duplicate, whatever its date and transaction" {
+  var book = book_with_case()
+  resent = record(each("T1", "T2"), :chargeback, "R1", 100_00, each(4, 5))
+  expect book.add_record(resent) == :duplicate("T1")
+  expect book == book_with_case()
+}
+
+test "two acquirers may use the same reference" {
+  var book = book_with_case(), other = record("T2", :chargeback, "R1", 100_00, 4)
+  other.entry.acquirer = "south"
+  expect book.add_record(other) == :new_case
+  expect book.disputed_cents == 200_00
+}
+
+test "a voided representment can't be re-sent with an earlier date" {
+  var book = book_with_case()
+  expect book.add_record(record("T1", :representment, "R1", 100_00, 12)) == :voided(january(11))
+  expect book.add_record(record("T1", :representment, "R1", 100_00, 11)) == :duplicate("T1")
+  expect book.disputed_cents == 100_00
+}
+
+test "a rejected record can be sent again once its case is ready" {
+  var book = Book()
+  answer = record("T1", :representment, "R1", 100_00, 6)
+  expect book.add_record(answer) == :rejected(:no_case)
+  _ = book.add_record(record("T1", :chargeback, "R1", 100_00, 4))
+  expect book.add_record(answer) == :new_cycle
+}
+
+test "the largest amounts add up" {
+  var book = Book()
+  for id in ["A", "B", "C"] {
+    _ = book.add_record(record(id, :chargeback, id, Int.max_value(), 4))
+  }
+
+  expect book.disputed_cents == i128(Int.max_value()) * 3
+}
+
+test "a chargeback on the last possible date is rejected" {
+  var book = Book(), last = record("T1", :chargeback, "R1", 100_00, 4)
+  last.entry.date = date("9999-12-31")
+  expect book.add_record(last) == :rejected(:no_deadline)
+}
