@@ -1,4 +1,5 @@
 import ./helpers { date, january, record }
+import ./model { Model, Sample, Verdict }
 
 fn Book.add_record(edit self, sent: Record) -> Outcome { @add(sent, Calendar(5, [])) }
 
@@ -59,4 +60,22 @@ test "a chargeback on the last possible date is rejected" {
   var book = Book(), last = record("T1", :chargeback, "R1", 100_00, 4)
   last.entry.date = date("9999-12-31")
   expect book.add_record(last) == :rejected(:no_deadline)
+}
+
+fn verdict_of(outcome: Outcome) -> Verdict {
+  match outcome {
+    :new_case => :new_case
+    :new_cycle => :new_cycle
+    :duplicate(_) => :duplicate
+    :voided(_) => :voided
+    :rejected(_) => :rejected
+  }
+}
+
+test "the book agrees with a plain list of records" (samples: List<Sample>) {
+  var book = Book(), model = Model {}
+  for sample in samples {
+    expect verdict_of(book.add_record(sample.record())) == model.add(sample.record())
+    expect book.disputed_cents == model.disputed_cents()
+  }
 }

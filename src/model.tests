@@ -1,0 +1,70 @@
+// A slow, plain version of the book, and a small world of records to try both on. The deadline is
+// five business days, with no holidays.
+import time { Date }
+import ./helpers { january }
+import ./records { Cycle, Entry, Record }
+
+pub type Name = a | b
+pub type SmallCents = Int where 1 <= it <= 3
+pub type SmallDay = Int where 1 <= it <= 16
+
+// There are few of each thing, so that records often meet.
+pub data Sample {
+  transaction: Name,
+  acquirer: Name,
+  reference: Name,
+  cycle: Cycle,
+  cents: SmallCents,
+  day: SmallDay,
+}
+
+pub fn Sample.record(self) -> Record {
+  entry = Entry {
+    acquirer: @acquirer.name,
+    reference: @reference.name,
+    cents: @cents,
+    date: january(@day),
+  }
+
+  Record { transaction: @transaction.name, cycle: @cycle, entry }
+}
+
+pub type Verdict = new_case | new_cycle | duplicate | voided | rejected
+
+pub data Model { standing: List<Record> = [], voided: List<Record> = [] }
+
+pub fn Model.add(edit self, sent: Record) -> Verdict {
+  verdict = @judge(sent)
+  if verdict is :new_case | :new_cycle { @standing.push(sent) }
+  if verdict is :voided { @voided.push(sent) }
+  verdict
+}
+
+pub fn Model.disputed_cents(self) -> Int {
+  @standing.sum(kept => kept.entry.cents * if kept.cycle is :representment { -1 } else { 1 })
+}
+
+fn Model.judge(self, sent: Record) -> Verdict {
+  if (@standing + @voided).any(kept => is_resent(sent, kept)) { return :duplicate }
+
+  history = @standing.filter(kept => kept.transaction == sent.transaction)
+  latest = history.last() else return if sent.cycle is :chargeback { :new_case } else { :rejected }
+  if sent.cycle is :representment and is_late(history[0].entry.date, sent.entry.date) {
+    return :voided
+  }
+
+  is_next = (latest.cycle, sent.cycle) is (:chargeback, :representment)
+    | (:representment, :second_chargeback)
+  fits = sent.entry.date >= latest.entry.date and sent.entry.cents <= latest.entry.cents
+  if is_next and fits { :new_cycle } else { :rejected }
+}
+
+fn is_resent(sent: Record, kept: Record) -> Bool {
+  sent.cycle == kept.cycle and Entry { ..sent.entry, date: kept.entry.date } == kept.entry
+}
+
+// An answer is late if five business days went by between the chargeback's day and its own.
+fn is_late(charged_back: Date, answered: Date) -> Bool {
+  charged_back.through(answered).count(day => charged_back < day < answered and day.weekday() <= 5)
+    >= 5
+}
