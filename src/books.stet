@@ -24,6 +24,32 @@ pub type Book {
 
 pub fn Book.new() -> Book { Book {} }
 
+pub data SharedRecord { transaction: Id }
+
+// Puts back a case that was saved. Fails if another case has one of its records.
+pub fn Book.restore(edit self, transaction: Id, take case: Case) {
+  require not @cases.has(transaction)
+  claim if succeeds { @cases.get(transaction) == old case }
+  claim every other: Id {
+    other == transaction or @cases.get(other) == (old @cases).get(other)
+  }
+
+  keys = case.keys()
+  if keys.any(key => @filed_under.has(key)) { fail SharedRecord { transaction } }
+
+  for at, key in keys {
+    invariant every other: RecordKey {
+      @filed_under.get(other)
+        == if keys[..at].has(other) { some(transaction) } else { (old @filed_under).get(other) }
+    }
+
+    @filed_under[key] = transaction
+  }
+
+  @disputed_cents += case.disputed_cents()
+  @cases[transaction] = case
+}
+
 pub fn Book.open_cases(self) -> Int { @cases.count((_, case) => case.is_open()) }
 
 spec fn Book.has(self, key: RecordKey) -> Bool {

@@ -1,4 +1,5 @@
 // One card transaction's dispute, and the rules for its cycles.
+import json { Json }
 import time { Date }
 import ./records { Cycle, Entry, Outcome, RecordKey, Rejection }
 
@@ -19,6 +20,8 @@ pub type Case {
   claim if @second_chargeback is some(second) {
     @representment is some(answer) and second.date >= answer.date and second.cents <= answer.cents
   }
+
+pub Case is Json
 
 pub fn Case.new(chargeback: Entry, deadline: Date) -> Case { Case { chargeback, deadline } }
 
@@ -41,6 +44,16 @@ pub spec fn Case.has(self, key: RecordKey) -> Bool {
     or (@representment is some(answer) and answer.key(:representment) == key)
     or (@second_chargeback is some(second) and second.key(:second_chargeback) == key)
     or any late in @voided { late.key(:representment) == key }
+}
+
+pub fn Case.keys(self) -> List<RecordKey> {
+  claim every key: RecordKey { result.has(key) == @has(key) }
+
+  var keys = @voided.map(late => late.key(:representment))
+  keys.push(@chargeback.key(:chargeback))
+  if @representment is some(answer) { keys.push(answer.key(:representment)) }
+  if @second_chargeback is some(second) { keys.push(second.key(:second_chargeback)) }
+  keys
 }
 
 // Whether this case is `earlier`, with nothing taken out of its history or changed.

@@ -1,4 +1,5 @@
 // What an acquirer sends, whatever its layout, and what can become of it.
+import json { Json }
 import time { Date }
 
 // The name of a transaction, a reference or an acquirer. It's safe to print.
@@ -16,6 +17,7 @@ pub table Cycle     | step: Int | title: Str {
 
 // The part of a record that a case keeps.
 pub data Entry { acquirer: Id, reference: Id, cents: Cents, date: Date }
+pub Entry is Json
 
 pub data Record { transaction: Id, cycle: Cycle, entry: Entry }
 
