@@ -14,3 +14,5 @@ pub fn entry(reference: Id, cents: Cents, day: Int) -> Entry {
 pub fn record(transaction: Id, cycle: Cycle, reference: Id, cents: Cents, day: Int) -> Record {
   Record { transaction, cycle, entry: entry(reference, cents, day) }
 }
+
+pub const example_settings: [u8] = embed "../example/book/settings.json"

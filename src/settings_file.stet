@@ -1,0 +1,69 @@
+// The team's settings: how deadlines are counted, and how each acquirer lays out its files.
+import csv
+import json { Json }
+import time { Date }
+import ./calendar { Calendar, ResponseDays }
+import ./fields { AmountFormat, DatePattern }
+import ./records { Cycle, Id }
+
+pub data Settings { response_days: ResponseDays, holidays: List<Date>, acquirers: List<Acquirer> }
+  where has_distinct_prefixes(acquirers), "one acquirer's file_prefix begins with another's"
+
+pub Settings is Json
+
+pub data Acquirer {
+  name: Id,
+  file_prefix: Text,
+  layout: Layout,
+  dates: DatePattern,
+  amounts: AmountFormat,
+  cycles: Map<Text, Cycle>,
+  omits_last_line_ending: Bool = false,
+}
+
+pub type Layout = delimited(Delimited) | fixed_width(FixedWidth)
+pub Layout is Json { tag = :member("type") }
+
+// The first row has the columns' names.
+pub data Delimited { separator: Separator, columns: Fields<Text> }
+
+pub type Separator = Text
+  where it.size == 1 and csv.Separator.of(it[0]) is not none,
+    "must be one ASCII character, and not a quote or a line ending"
+
+pub data FixedWidth { columns: Fields<Span>, skip_prefixes: List<Prefix> = [] }
+
+pub type Prefix = Text where it.size > 0, "can't be empty"
+
+// A line's first byte is 1, and both ends are included.
+pub data Span { from: Int, to: Int } where 1 <= from <= to, "needs 1 <= from <= to"
+
+// One value for each field of a record.
+pub data Fields<T> { transaction: T, reference: T, cycle: T, amount: T, date: T }
+
+pub fn Fields.map<T, U, E>(self, convert: fn(T) -> U fails E) -> Fields<U> {
+  Fields {
+    transaction: convert(@transaction),
+    reference: convert(@reference),
+    cycle: convert(@cycle),
+    amount: convert(@amount),
+    date: convert(@date),
+  }
+}
+
+fn has_distinct_prefixes(acquirers: [Acquirer]) -> Bool {
+  acquirers.all(
+    one => acquirers.count(other => one.file_prefix.starts_with(other.file_prefix)) == 1
+  )
+}
+
+pub fn decode(contents: [u8]) -> Settings { json.decode_strict<Settings>(contents) }
+
+pub fn Settings.calendar(self) -> Calendar { Calendar(@response_days, @holidays) }
+
+// Finds who sent a file, by how the last part of its path begins.
+pub fn Settings.sender(self, path: Str) -> read Acquirer? {
+  (before, after) = path.cut_last('/')
+  file_name = after else before
+  @acquirers.first_where(acquirer => file_name.starts_with(acquirer.file_prefix))
+}

@@ -1,0 +1,37 @@
+import ./helpers { example_settings, january }
+
+test "a file's name says who sent it, and its folder doesn't" {
+  settings = decode(example_settings)
+  expect settings.sender("northbank-0104.csv")?.name == "northbank"
+  expect settings.sender("northbank-old/PAC0104.txt")?.name == "pacific"
+  expect settings.sender("PAC/unknown.csv") is none
+}
+
+test "deadlines follow the settings' days and holidays" {
+  expect decode(example_settings).calendar().deadline(january(4)) == january(19)
+}
+
+table Mistake        | from: Str              | to: Str              | complaint: Str {
+  no_days            | `"response_days": 10`  | `"response_days": 0` | "response_days"
+  misspelled         | "skip_prefixes"        | "skip_prefix"        | "skip_prefix"
+  overlapping_prefix | `"rheinpay_"`          | `"north"`            | "begins with another's"
+  long_separator     | `";"`                  | `";;"`               | "one ASCII character"
+  empty_separator    | `";"`                  | `""`                 | "one ASCII character"
+  backward_span      | `"to": 13`             | `"to": 3`            | "from <= to"
+  skips_all          | `"HDR"`                | `""`                 | "can't be empty"
+  short_year         | "YYYYMMDD"             | "YYMMDD"             | "YYYY, MM and DD"
+  unknown_cycle      | `"2": "representment"` | `"2": "refund"`      | "cycles"
+}
+
+test "a mistake in the settings is named" {
+  mistake = each(Mistake.all)
+  edited = example_settings.replace(mistake.from, mistake.to)
+  message = {
+    _ = decode(edited)
+    ""
+  } catch e {
+    "{e}"
+  }
+
+  expect message.contains(mistake.complaint)
+}
