@@ -1,0 +1,143 @@
+// Turns one acquirer's file into records.
+import csv
+import ./fields
+import ./records { Entry, Id, Record }
+import ./settings_file { Acquirer, Delimited, Fields, FixedWidth }
+
+// Every line that should be a record ends up in one of the two lists.
+pub data Feed { rows: List<Row> = [], bad_lines: List<BadLine> = [] }
+
+pub data Row { line: Int, record: Record }
+pub data BadLine { line: Int, reason: Text }
+
+// Without its header, none of a file can be read.
+pub data BadHeader { reason: Text }
+
+data BadField { reason: Text }
+
+pub fn parse(contents: [u8], acquirer: Acquirer) -> Feed {
+  // A line that was cut off in its amount could pass for a smaller one, so it isn't trusted.
+  body = contents.strip_prefix("\u{feff}") else contents
+  var lines = body.split('\n').list()
+  unfinished = if acquirer.omits_last_line_ending { none } else { lines.pop() }
+
+  var feed = match acquirer.layout {
+    :delimited(layout) => parse_delimited(lines, layout, acquirer)
+    :fixed_width(layout) => parse_fixed_width(lines, layout, acquirer)
+  }
+
+  if unfinished is some(line) and not line.trim().is_empty() {
+    feed.refuse(lines.size + 1, "it has no line ending, so the file may have been cut short")
+  }
+
+  feed
+}
+
+fn parse_fixed_width(lines: [[u8]], layout: FixedWidth, acquirer: Acquirer) -> Feed {
+  var feed = Feed {}
+  for index, whole_line in lines {
+    line = whole_line.strip_suffix("\r") else whole_line
+    if line.trim().is_empty() or layout.skip_prefixes.any(prefix => line.starts_with(prefix)) {
+      continue
+    }
+
+    cells = layout.columns.map(span => {
+      cell = line.slice(span.from - 1, span.to) else fail BadField { reason: "it's too short" }
+      cell.utf8_lossy()
+    }) catch e {
+      feed.refuse(index + 1, e.reason)
+      continue
+    }
+
+    feed.add(index + 1, cells, acquirer)
+  }
+
+  feed
+}
+
+fn parse_delimited(lines: [[u8]], layout: Delimited, acquirer: Acquirer) -> Feed {
+  var feed = Feed {}, header: Header? = none
+  each_csv_row(lines, layout, (line, row) => match (header, row) {
+    (none, :cells(names)) => header = read_header(names, layout)
+    (none, :invalid(reason)) => fail BadHeader { reason }
+    (some(_), :invalid(reason)) => feed.refuse(line, reason)
+    (some(known), :cells(cells)) => if cells.size == known.width {
+      feed.add(line, known.positions.map(position => copy cells[position]), acquirer)
+    } else {
+      feed.refuse(line, "it has {cells.size.with_noun("cell", "cells")}, and not {known.width}")
+    }
+  })
+
+  feed
+}
+
+data Header { width: Size, positions: Fields<Int> }
+
+fn read_header(names: [Text], layout: Delimited) -> Header {
+  positions = layout.columns.map(wanted => {
+    if names.count(name => name.trim() == wanted) > 1 {
+      fail BadHeader { reason: "it has more than one column named {wanted}" }
+    }
+
+    names.find_where(name => name.trim() == wanted)
+      else fail BadHeader { reason: "it has no column named {wanted}" }
+  })
+
+  Header { width: names.size, positions }
+}
+
+type CsvRow = cells([Text]) | invalid(Str)
+
+// Passes on each row, with the line that it starts on.
+fn each_csv_row<E>(lines: [[u8]], layout: Delimited, handle: fn(Int, CsvRow) fails E) {
+  var reader = csv.line_reader(layout.separator[0]), next = 0
+
+  // A stray quote then costs only its own line, and doesn't swallow the records after it.
+  reader.reread_after_error = true
+  reader.max_row_bytes = Size.largest()
+
+  loop {
+    step = if reader.reread_next() is some(again) {
+      again
+    } else if lines.get(next) is some(line) {
+      next += 1
+
+      // A column that isn't used, such as the merchant's name, may be in any encoding.
+      reader.add_line(line.utf8_lossy() + "\n")
+    } else if reader.is_mid_row() {
+      reader.end()
+    } else {
+      return
+    }
+
+    match step {
+      :row => handle(reader.line, :cells(reader.row))
+      :invalid(kind) => handle(reader.line, :invalid("{kind.message()}"))
+      :need_input => {}
+    }
+  }
+}
+
+fn Feed.add(edit self, line: Int, cells: Fields<Text>, acquirer: Acquirer) {
+  record = read_record(cells, acquirer) catch e { return @refuse(line, e.reason) }
+  @rows.push(Row { line, record })
+}
+
+fn Feed.refuse(edit self, line: Int, reason: Str) { @bad_lines.push(BadLine { line, reason }) }
+
+fn read_record(cells: Fields<Text>, acquirer: Acquirer) -> Record {
+  transaction = read_id(cells.transaction, "transaction")
+  reference = read_id(cells.reference, "reference")
+  cycle = acquirer.cycles.get(cells.cycle.trim())
+    else fail BadField { reason: "the cycle isn't one of {acquirer.cycles.keys().join(", ")}" }
+  cents = fields.parse_cents(cells.amount.trim(), acquirer.amounts)
+    else fail BadField { reason: "the amount isn't a positive one like {acquirer.amounts.example}" }
+  date = fields.parse_date(cells.date.trim(), acquirer.dates)
+    else fail BadField { reason: "the date isn't a real one like {acquirer.dates}" }
+
+  Record { transaction, cycle, entry: Entry { acquirer: acquirer.name, reference, cents, date } }
+}
+
+fn read_id(cell: Str, field: Str) -> Id {
+  Id.of(cell.trim()) else fail BadField { reason: "the {field} is blank, or isn't printable ASCII" }
+}
