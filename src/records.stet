@@ -38,10 +38,10 @@ pub type Outcome =
   | rejected(Rejection)
 
 pub table Rejection | message: Str {
-  no_case           | "the transaction has no chargeback"
+  no_case           | "no chargeback came before it"
   no_deadline       | "its deadline would be after the year 9999"
   cycle_passed      | "the case has already had this cycle"
-  no_representment  | "the case has no representment that stands"
+  no_representment  | "no valid representment came before it"
   too_early         | "it's dated before the record that it answers"
   too_large         | "it's for more than the record that it answers"
 }

@@ -1,0 +1,107 @@
+import sim { always }
+import ./books { Book }
+import ./calendar { Calendar }
+import ./helpers { record }
+import ./model { Model, Sample }
+
+// The book is behind a port here, so that `always` can watch it.
+shared type WatchedBook { book: Book = Book() }
+
+fn WatchedBook.add(edit self, sent: Record) -> Outcome { @book.add(sent, Calendar(5, [])) }
+fn WatchedBook.snapshot(self) -> Book { @book }
+
+shared port Watched = WatchedBook { add, snapshot }
+
+with Watched = WatchedBook {}
+
+fn total_is_sum_of_open_cases() -> Bool {
+  book = Watched.snapshot()
+  open = book.cases.values().filter(case => case.is_open())
+  book.disputed_cents == open.sum(case => case.disputed_cents())
+}
+
+fn feed_of(sent: [Record]) -> Feed {
+  Feed { rows: List.filled_by(sent.size, at => Row { line: at + 1, record: sent[at] }) }
+}
+
+// Each file takes a different time to read in each run.
+fn merge_at_any_speed(files: [List<Record>]) -> Merged {
+  merge(
+    files.size,
+    file => {
+      _ = tasks.sleep(1s * Sim.below(3))
+      feed_of(files[file])
+    },
+    sent => Watched.add(sent),
+  )
+}
+
+test "the total always adds up, and the fastest reader gains nothing" {
+  files: List<List<Record>> = [
+    [record("T1", :second_chargeback, "R1", 300, 7), record("T2", :representment, "R2", 900, 12)],
+    [record("T1", :representment, "R1", 500, 4), record("T2", :chargeback, "R2", 900, 4)],
+    [],
+    [record("T2", :chargeback, "R2", 900, 4), record("T1", :chargeback, "R1", 500, 4)],
+  ]
+
+  merged = always(total_is_sum_of_open_cases, () => simulate(() => merge_at_any_speed(files)))
+
+  expect merged.decisions.map(decision => (decision.file, decision.row.line))
+    == [(1, 2), (3, 1), (3, 2), (1, 1), (0, 1), (0, 2)]
+  expect merged.decisions.map(decision => decision.outcome)
+    is [:new_case, :duplicate(_), :new_case, :new_cycle, :new_cycle, :voided(_)]
+  expect Watched.snapshot().disputed_cents == 1200
+}
+
+fn records_of(files: [List<Sample>]) -> List<List<Record>> {
+  files.map(samples => samples.map(sample => sample.record()))
+}
+
+test "a merge takes every record once, as a plain sort would" (samples: List<List<Sample>>) {
+  files = records_of(samples)
+  in_order = files.flat_map(file => copy file).sorted_by(sent => (sent.entry.date, Int(sent.cycle)))
+  var model = Model {}
+  for sent in in_order { _ = model.add(sent) }
+
+  merged = always(total_is_sum_of_open_cases, () => merge_at_any_speed(files))
+  expect merged.decisions.map(decision => decision.row.record) == in_order
+  expect Watched.snapshot().disputed_cents == model.disputed_cents()
+}
+
+test "merging the same files again changes nothing" (samples: List<List<Sample>>) {
+  _ = merge_at_any_speed(records_of(samples))
+  once = Watched.snapshot()
+  _ = merge_at_any_speed(records_of(samples))
+  expect Watched.snapshot() == once
+}
+
+data Unreadable {}
+
+test "a file that can't be read stops the merge before it adds anything" {
+  bad_file = each(0..3)
+  expect simulate(
+    () => merge(
+      3,
+      file => {
+        _ = tasks.sleep(1s * Sim.below(3))
+        if file == bad_file { fail Unreadable {} }
+        feed_of([record("T1", :chargeback, "R1", 500, 4)])
+      },
+      sent => Watched.add(sent),
+    )
+  ) fails Unreadable {}
+  expect Watched.snapshot() == Book()
+}
+
+test "files are read at the same time" {
+  started = Clock.monotonic()
+  _ = merge(
+    10,
+    _ => {
+      _ = tasks.sleep(1m)
+      Feed {}
+    },
+    sent => Watched.add(sent),
+  )
+  expect Clock.monotonic() - started < 2m
+}
