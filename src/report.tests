@@ -1,0 +1,39 @@
+import ./calendar { Calendar }
+import ./feeds { BadLine, Row }
+import ./helpers { record }
+
+test "the report lists every line under what became of it" {
+  var book = Book(), decisions = List<Decision>()
+  for at, sent in [
+    record("T1", :chargeback, "R1", 100_00, 4),
+    record("T2", :chargeback, "R2", 5_05, 4),
+    record("T2", :chargeback, "R2", 5_05, 5),
+    record("T3", :chargeback, "R2", 5_05, 5),
+    record("T1", :representment, "R1", 100_00, 6),
+    record("T2", :representment, "R2", 5_05, 12),
+    record("T2", :second_chargeback, "R2", 5_05, 13),
+  ] {
+    outcome = book.add(sent, Calendar(5, []))
+    decisions.push(Decision { file: 0, row: Row { line: at + 1, record: sent }, outcome })
+  }
+
+  merged = Merged { decisions, bad_lines: [[], [BadLine { line: 9, reason: "it's too short" }]] }
+  expect of_merge(merged, ["a", "b"], book) == """
+    New cases: 2
+      T1  chargeback  2027-01-04  100.00  north  R1  a:1
+      T2  chargeback  2027-01-04    5.05  north  R2  a:2
+    New cycles: 1
+      T1  representment  2027-01-06  100.00  north  R1  a:5
+    Duplicates: 2
+      T2  chargeback  2027-01-05  5.05  north  R2  a:3
+      T3  chargeback  2027-01-05  5.05  north  R2  a:4  first sent for T2
+    Voided: 1
+      T2  representment  2027-01-12  5.05  north  R2  a:6  the deadline was 2027-01-11
+    Rejected: 1
+      T2  second chargeback  2027-01-13  5.05  north  R2  a:7  no valid representment came before it
+    Unreadable lines: 1
+      b:9  it's too short
+    Book: 2 cases, 1 open, 5.05 in dispute
+
+    """
+}
