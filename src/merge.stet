@@ -1,6 +1,7 @@
 // Reads many files at once into one book. Each file has a reader task, which offers its records one
 // at a time to the task that owns the book. The owner waits until it has an offer from every reader
 // that isn't done, and takes the earliest, so the result never depends on which file is read first.
+import error
 import tasks
 import time { Date }
 import server/mailbox
@@ -14,8 +15,6 @@ pub data Merged {
   decisions: List<Decision>,       // In the order in which they were made.
   bad_lines: List<List<BadLine>>,  // For each file.
 }
-
-pub data Canceled {}
 
 data Offer { file: Int, row: Row }
 type Message = offer(Offer) | done
@@ -65,7 +64,7 @@ fn take_offers(file_count: Size, add_to_book: fn(Record) -> Outcome) -> List<Dec
   var readers = file_count, waiting = Heap<Waiting>(), decisions = List<Decision>()
   loop {
     while waiting.size < readers {
-      (ticket, message) = mailbox.receive(Inbox) else fail Canceled {}
+      (ticket, message) = mailbox.receive(Inbox) else fail error.other("the merge was canceled")
       match take message {
         :offer(offer) => waiting.push(Waiting { ticket, offer }, comes_before)
         :done => {
