@@ -7,12 +7,15 @@ import ./book_file
 import ./books { Book }
 import ./feeds
 import ./merge { Merged }
+import ./records { Id }
 import ./report
 import ./settings_file { Settings }
 
 // Merges acquirers' chargeback files into one case book. FOLDER has settings.json and the book.
 type Command =
   | merge(folder: cli.File, files: Files)  // add the files' records to the book, and print a report
+  // print these cases' histories, or all of them
+  | show(folder: cli.File, transactions: List<Text>)
 
 Command is cli.Cli
 
@@ -31,8 +34,8 @@ fn load_settings(folder: Path) -> Settings {
   }
 }
 
-fn load_book(folder: Path) -> Book {
-  contents = io.read("{folder}/book.json") catch io.Error { reason: :missing, .. } { return Book() }
+fn load_book(folder: Path) -> Book? {
+  contents = io.read("{folder}/book.json") catch io.Error { reason: :missing, .. } { return none }
   book_file.decode(contents) catch e {
     fail Problem { message: "book.json is damaged: {e.reason}" }
   }
@@ -59,7 +62,7 @@ fn merge_files(folder: Path, files: [cli.File]) -> u8 {
   settings = load_settings(folder)
   calendar = settings.calendar()
   _lock = io.lock("{folder}/")
-  var book = load_book(folder)
+  var book = load_book(folder) else Book()
 
   merged = merge.merge(
     files.size,
@@ -78,9 +81,34 @@ fn merge_files(folder: Path, files: [cli.File]) -> u8 {
   if needs_attention(merged) { 1 } else { 0 }
 }
 
+// This needs no lock, since a merge replaces the book in one step.
+fn show_cases(folder: Path, transactions: [Text]) -> u8 {
+  book = load_book(folder) else fail Problem { message: "there's no book.json in that folder" }
+  if transactions.is_empty() {
+    io.with_stdout(print => {
+      for transaction, case in book.cases { print(report.of_case(transaction, case)) }
+      print(report.summary(book))
+    })
+
+    return 0
+  }
+
+  var exit_code: u8 = 0
+  for transaction in transactions {
+    if Id.of(transaction) is some(id) and book.cases.get(id) is some(case) {
+      io.write_stdout(report.of_case(id, case))
+    } else {
+      exit_code = io.report(1, "chargebacks: there's no case for {transaction}")
+    }
+  }
+
+  exit_code
+}
+
 fn run(command: Command) -> u8 {
   match command {
     :merge(folder, files) => merge_files(folder.path(), files)
+    :show(folder, transactions) => show_cases(folder.path(), transactions)
   }
 }
 

@@ -43,6 +43,39 @@ test "each day's files build on the saved book" with scenarios {
   })
 }
 
+test "show gives each case's whole history" with scenarios {
+  with_tool(() => {
+    expect run_command("show book") == stopped("there's no book.json in that folder")
+    write_file("northbank-3", header + "T1,R2,REP,5.00,2027-01-21\n")
+    write_file("PAC3", "205T2        R2        20270105000000006000\n")
+    expect run_command("merge book northbank-1 northbank-3 PAC1 PAC2").exit_code == 0
+    expect run_command("merge book northbank-2 PAC3").exit_code == 0
+
+    first = """
+      T1: 100.00 in dispute, deadline 2027-01-19
+        chargeback         2027-01-04  125.50  northbank  R1
+        representment      2027-01-19  125.50  northbank  R1
+        second chargeback  2027-01-20  100.00  northbank  R1
+        representment      2027-01-21    5.00  northbank  R2  voided
+
+      """
+    second = """
+      T2: closed, deadline 2027-01-19
+        chargeback     2027-01-04  60.00  pacific  R1
+        representment  2027-01-05  60.00  pacific  R2
+        representment  2027-01-20  60.00  pacific  R1  voided
+
+      """
+    expect run_command("show book")
+      == CommandResult { stdout: "{first}{second}Book: 2 cases, 1 open, 100.00 in dispute\n" }
+    expect run_command("show book T9 T2") == CommandResult {
+      exit_code: 1,
+      stdout: second,
+      stderr: "chargebacks: there's no case for T9\n",
+    }
+  })
+}
+
 test "a rejected or unreadable line exits with 1, and the rest is saved" with scenarios {
   with_tool(() => {
     write_file("PAC3", "nonsense\n")
@@ -88,8 +121,8 @@ test "if the report is lost, the book isn't saved" with scenarios {
   })
 }
 
-test "two merges at once act as if one ran after the other" with scenarios {
-  second = each("merge book PAC1", "merge book northbank-1")
+test "two commands at once act as if one ran after the other" with scenarios {
+  second = each("merge book PAC1", "merge book northbank-1", "show book")
   with_tool(() => check_concurrent("merge book northbank-1", second))
 }
 

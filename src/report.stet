@@ -1,9 +1,11 @@
 // The text that people read.
+import time { Date }
 import unicode
 import ./books { Book }
+import ./cases { Case }
 import ./fields { format_cents }
 import ./merge { Decision, Merged }
-import ./records { Outcome }
+import ./records { Cycle, Entry, Id, Outcome }
 
 table Section | title: Str {
   new_cases   | "New cases"
@@ -46,15 +48,9 @@ pub fn of_merge(merged: Merged, file_names: [Text], book: Book) -> Text {
 
 fn decision_row(decision: Decision, file_name: Str) -> List<Text> {
   record = decision.row.record
-  var row: List<Text> = [
-    record.transaction,
-    record.cycle.title,
-    "{record.entry.date}",
-    format_cents(record.entry.cents),
-    record.entry.acquirer,
-    record.entry.reference,
-    "{file_name}:{decision.row.line}",
-  ]
+  var row: List<Text> = [record.transaction]
+  row.append(entry_cells(record.cycle, record.entry))
+  row.push("{file_name}:{decision.row.line}")
 
   match decision.outcome {
     :new_case | :new_cycle => {}
@@ -69,15 +65,36 @@ fn decision_row(decision: Decision, file_name: Str) -> List<Text> {
 }
 
 fn add_section(edit report: Text, title: Str, rows: [List<Text>]) {
-  report.add("{title}: {rows.size}\n")
-  add_table(edit report, rows)
+  report.add("{title}: {rows.size}\n{indented_table(rows, [:left, :left, :left, :right])}")
 }
 
-// The fourth column has the amounts.
-fn add_table(edit report: Text, rows: [List<Text>]) {
-  for line in unicode.format_table(rows, [:left, :left, :left, :right]).lines() {
-    report.add("  {line}\n")
+// Gives a case's state, and its whole history in order of date.
+pub fn of_case(transaction: Id, case: Case) -> Text {
+  var history = List<(Date, List<Text>)>()
+  history.push((case.chargeback.date, entry_cells(:chargeback, case.chargeback)))
+  if case.representment is some(answer) {
+    history.push((answer.date, entry_cells(:representment, answer)))
   }
+
+  if case.second_chargeback is some(second) {
+    history.push((second.date, entry_cells(:second_chargeback, second)))
+  }
+
+  for late in case.voided {
+    history.push((late.date, entry_cells(:representment, late) + ["voided"]))
+  }
+
+  rows = history.sorted_by(event => event.0).map(event => event.1)
+  state = if case.is_open() { "{format_cents(case.disputed_cents())} in dispute" } else { "closed" }
+  "{transaction}: {state}, deadline {case.deadline}\n{indented_table(rows, [:left, :left, :right])}"
+}
+
+fn entry_cells(cycle: Cycle, entry: Entry) -> List<Text> {
+  [cycle.title, "{entry.date}", format_cents(entry.cents), entry.acquirer, entry.reference]
+}
+
+fn indented_table(rows: [List<Text>], alignments: [unicode.Align]) -> Text {
+  unicode.format_table(rows, alignments).lines().map(line => "  {line}\n").join("")
 }
 
 pub fn summary(book: Book) -> Text {
