@@ -98,6 +98,6 @@ fn indented_table(rows: [List<Text>], alignments: [unicode.Align]) -> Text {
 }
 
 pub fn summary(book: Book) -> Text {
-  cases = book.cases.size.with_noun("case", "cases")
+  cases = if book.cases.size == 1 { "1 case" } else { "{book.cases.size} cases" }
   "Book: {cases}, {book.open_cases()} open, {format_cents(book.disputed_cents)} in dispute\n"
 }

@@ -1,0 +1,48 @@
+#!/bin/sh
+# Runs the built program, $PROGRAM, on far more than a day's work.
+set -eu
+cp -r "$(dirname "$0")/../example/book" book
+
+# Prints a northbank file with one record for each of 100,000 transactions.
+northbank() {
+  awk -v cycle="$1" -v even_day="$2" -v odd_day="$3" 'BEGIN {
+    print "txn_id,arn,type,amount,date"
+    for (i = 0; i < 100000; i++) {
+      printf "T%d,R%d,%s,10.00,2027-01-%s\n", i, i, cycle, i % 2 ? odd_day : even_day
+    }
+  }'
+}
+
+# Half of the representments are late, so half of the second chargebacks are rejected.
+northbank CB1 04 04 > northbank-3
+northbank REP 19 20 > northbank-2
+northbank CB2 21 21 > northbank-1
+code=0
+"$PROGRAM" merge book northbank-* > report || code=$?
+test "$code" = 1
+
+grep -v '^ ' report > counts
+diff - counts <<END
+New cases: 100000
+New cycles: 100000
+Duplicates: 0
+Voided: 50000
+Rejected: 50000
+Unreadable lines: 0
+Book: 100000 cases, 100000 open, 1000000.00 in dispute
+END
+
+# There are more files than may be open at once.
+for i in $(seq 1000); do
+  printf '450P%-9dR%-9d20270104000000000001\n' "$i" "$i" > "PAC$i"
+done
+(ulimit -n 256 && "$PROGRAM" merge book PAC* > report)
+"$PROGRAM" show book > cases
+test "$(tail -n 1 cases)" = 'Book: 101000 cases, 101000 open, 1000010.00 in dispute'
+
+# Every line opens a quote that it doesn't close, and each is still reported.
+northbank '"CB1' 04 04 > northbank-4
+code=0
+"$PROGRAM" merge book northbank-4 > report || code=$?
+test "$code" = 1
+grep -qx 'Unreadable lines: 100000' report
