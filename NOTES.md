@@ -14,4 +14,18 @@
 4. The total disputed amount is the sum of the open cases, to the cent.
 5. No case has more in dispute than was charged back, or less than nothing.
 6. No record is lost: each is in the report, and nothing leaves a case's history.
-7. The same files give the same book, whichever is read fastest, and a run that fails leaves the book whole.
+7. The same files, in the same order, give the same book, whichever is read fastest, and a run that fails leaves the book whole.
+
+## Other rules
+- Business days are Monday to Friday, apart from holidays. The chargeback's own day isn't counted, and a representment on the deadline itself is in time.
+- A case's deadline is fixed when it opens. A later change to the settings only affects new cases. A second chargeback has no deadline.
+- One run takes its records in order of date, then cycle, then file, then line. So several days' files can be merged together, in any order.
+- A voided representment stays in the history, so sending it again is a duplicate, even with another date. One that's in time, with another reference or amount, can still follow it.
+- A record is rejected if it skips or repeats a cycle, or is dated before what it answers, or is for more. A late representment is voided instead, if its case exists.
+- A rejected record isn't kept. If it came before what it answers, merge its file again once that's in.
+- A case's later records may come from any acquirer, with any reference.
+- Transactions and references are printable ASCII, and are compared exactly, after spaces around them are dropped.
+- An amount is above zero, with no sign or thousands separator. A decimal one has exactly two places.
+- A bad line costs only itself. But a file that's missing, has a wrong header or matches no acquirer stops the run, and nothing is merged.
+- An empty file is a day with no records. A trailer's counts aren't checked.
+- A merge waits for any other merge on the same folder.

@@ -24,6 +24,7 @@ fn saved_book() -> Text {
 table Edit      | from: Str         | to: Str {
   wrong_total   | `"700"`           | `"701"`
   late_answer   | "2027-01-06"      | "2027-01-12"
+  early_answer  | "2027-01-06"      | "2027-01-03"
   skipped_cycle | `"representment"` | `"second_chargeback"`
   shared_record | `"R2"`            | `"R1"`
   repeated_case | `"T2"`            | `"T1"`

@@ -12,7 +12,7 @@ pub type Case {
 }
   // A representment only stands if it was in time, and only a late one is voided.
   claim if @representment is some(answer) {
-    answer.date <= @deadline and answer.cents <= @chargeback.cents
+    @chargeback.date <= answer.date <= @deadline and answer.cents <= @chargeback.cents
   }
   claim every late in @voided { late.date > @deadline }
 
