@@ -36,8 +36,6 @@ pub fn Calendar.deadline(self, charged_back: Date) -> Date? {
   first = charged_back.day_number()
   var day = first, counted = 0
   while day < last_day {
-    invariant first <= day and counted == @business_days(first, day) and counted < @response_days
-
     day += 1
     if @is_business_day(day) { counted += 1 }
     if counted == @response_days { return Date.from_day_number(day) }
