@@ -1,7 +1,8 @@
 // Turns one acquirer's file into records.
 import csv
-import ./fields
-import ./records { Entry, Id, Record }
+import ./fixed_width
+import ./readings { Reading }
+import ./records { Record }
 import ./settings_file { Acquirer, Delimited, Fields, FixedWidth }
 
 // Every line that should be a record ends up in one of the two lists.
@@ -12,8 +13,6 @@ pub data BadLine { line: Int, reason: Text }
 
 // Without its header, none of a file can be read.
 pub data BadHeader { reason: Text }
-
-data BadField { reason: Text }
 
 pub fn parse(contents: [u8], acquirer: Acquirer) -> Feed {
   // A line that was cut off in its amount could pass for a smaller one, so it isn't trusted.
@@ -35,21 +34,8 @@ pub fn parse(contents: [u8], acquirer: Acquirer) -> Feed {
 
 fn parse_fixed_width(lines: [[u8]], layout: FixedWidth, acquirer: Acquirer) -> Feed {
   var feed = Feed {}
-  for index, whole_line in lines {
-    line = whole_line.strip_suffix("\r") else whole_line
-    if line.trim().is_empty() or layout.skip_prefixes.any(prefix => line.starts_with(prefix)) {
-      continue
-    }
-
-    cells = layout.columns.map(span => {
-      cell = line.slice(span.from - 1, span.to) else fail BadField { reason: "it's too short" }
-      cell.utf8_lossy()
-    }) catch e {
-      feed.refuse(index + 1, e.reason)
-      continue
-    }
-
-    feed.add(index + 1, cells, acquirer)
+  for at, line in lines {
+    feed.add(at + 1, fixed_width.read_line(line, layout, acquirer))
   }
 
   feed
@@ -62,7 +48,7 @@ fn parse_delimited(lines: [[u8]], layout: Delimited, acquirer: Acquirer) -> Feed
     (none, :invalid(reason)) => fail BadHeader { reason }
     (some(_), :invalid(reason)) => feed.refuse(line, reason)
     (some(known), :cells(cells)) => if cells.size == known.width {
-      feed.add(line, known.positions.map(position => copy cells[position]), acquirer)
+      feed.add(line, readings.of_cells(known.positions.map(at => copy cells[at]), acquirer))
     } else {
       feed.refuse(line, "it has {cells.size.with_noun("cell", "cells")}, and not {known.width}")
     }
@@ -118,26 +104,12 @@ fn each_csv_row<E>(lines: [[u8]], layout: Delimited, handle: fn(Int, CsvRow) fai
   }
 }
 
-fn Feed.add(edit self, line: Int, cells: Fields<Text>, acquirer: Acquirer) {
-  record = read_record(cells, acquirer) catch e { return @refuse(line, e.reason) }
-  @rows.push(Row { line, record })
+fn Feed.add(edit self, line: Int, take reading: Reading) {
+  match take reading {
+    :record(record) => @rows.push(Row { line, record })
+    :unreadable(reason) => @refuse(line, reason)
+    :skipped => {}
+  }
 }
 
 fn Feed.refuse(edit self, line: Int, reason: Str) { @bad_lines.push(BadLine { line, reason }) }
-
-fn read_record(cells: Fields<Text>, acquirer: Acquirer) -> Record {
-  transaction = read_id(cells.transaction, "transaction")
-  reference = read_id(cells.reference, "reference")
-  cycle = acquirer.cycles.get(cells.cycle.trim())
-    else fail BadField { reason: "the cycle isn't one of {acquirer.cycles.keys().join(", ")}" }
-  cents = fields.parse_cents(cells.amount.trim(), acquirer.amounts)
-    else fail BadField { reason: "the amount isn't a positive one like {acquirer.amounts.example}" }
-  date = fields.parse_date(cells.date.trim(), acquirer.dates)
-    else fail BadField { reason: "the date isn't a real one like {acquirer.dates}" }
-
-  Record { transaction, cycle, entry: Entry { acquirer: acquirer.name, reference, cents, date } }
-}
-
-fn read_id(cell: Str, field: Str) -> Id {
-  Id.of(cell.trim()) else fail BadField { reason: "the {field} is blank, or isn't printable ASCII" }
-}

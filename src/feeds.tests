@@ -1,4 +1,5 @@
 import ./helpers { example_settings, record }
+import ./records { Id }
 import ./settings_file
 
 fn sender(file_name: Str) -> Acquirer {
