@@ -27,5 +27,6 @@
 - Transactions and references are printable ASCII, and are compared exactly, after spaces around them are dropped.
 - An amount is above zero, with no sign or thousands separator. A decimal one has exactly two places.
 - A bad line costs only itself. But a file that's missing, has a wrong header or matches no acquirer stops the run, and nothing is merged.
+- A fixed-width line is unreadable if it has more than blanks after `line_length`. It's also unreadable if a whole record starts partway along it, unless it's exactly that long, or if it's a header or a trailer with a whole record in it. Records that have run together are reported as one line, and none of them is merged.
 - An empty file is a day with no records. A trailer's counts aren't checked.
 - A merge waits for any other merge on the same folder.

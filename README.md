@@ -28,7 +28,7 @@ The book and the files are held in memory. A million records take about 5 second
 |-|-|
 | `name` | Its name in the book. Keep it the same, since duplicates are found within one name. |
 | `file_prefix` | How its files' names begin. |
-| `layout` | `delimited`, with a `separator` and the header's name for each column. Or `fixed_width`, with each column's first and last byte, counted from 1, and `skip_prefixes` for header and trailer lines. |
+| `layout` | `delimited`, with a `separator` and the header's name for each column. Or `fixed_width`, with each column's first and last byte, counted from 1, `skip_prefixes` for header and trailer lines, and `line_length`, the bytes in a full line. That's optional, but it's the surest way to notice a missing line ending. |
 | `dates` | A pattern with YYYY, MM and DD, such as `DD.MM.YYYY`. |
 | `amounts` | `point` (1234.50), `comma` (1234,50) or `cents` (123450). |
 | `cycles` | Its codes for `chargeback`, `representment` and `second_chargeback`. |

@@ -1,10 +1,5 @@
-import ./helpers { example_settings, record }
+import ./helpers { record, sender }
 import ./records { Id }
-import ./settings_file
-
-fn sender(file_name: Str) -> Acquirer {
-  settings_file.decode(example_settings).sender(file_name) else panic("it's in the example")
-}
 
 const header = "txn_id,arn,type,amount,date,note\n"
 const good_line = "T1,R1,CB1,125.50,2027-01-04,\n"

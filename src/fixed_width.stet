@@ -1,16 +1,44 @@
-// Reads the lines of a fixed-width file.
+// Reads the lines of a fixed-width file. No column covers a line's end, or a header or a trailer,
+// so a missing line ending could hide a record there. A line that may hide one is unreadable.
+import ./fields
 import ./readings { Reading }
-import ./settings_file { Acquirer, FixedWidth }
+import ./settings_file { Acquirer, FixedWidth, last_byte }
 
 data TooShort {}
 
 pub fn read_line(whole_line: [u8], layout: FixedWidth, acquirer: Acquirer) -> Reading {
   line = whole_line.strip_suffix("\r") else whole_line
-  if line.trim().is_empty() or layout.skip_prefixes.any(prefix => line.starts_with(prefix)) {
-    return :skipped
+  if line.trim().is_empty() { return :skipped }
+
+  if layout.line_length is some(length) and line.trim_end().size > length {
+    return :unreadable("it's over {length} bytes long, so a line ending may be missing")
+  }
+
+  if layout.skip_prefixes.any(prefix => line.starts_with(prefix)) {
+    if not has_record(line, layout, acquirer) { return :skipped }
+    return :unreadable("it begins like a header or a trailer, but has a record in it")
+  }
+
+  // A line of the right length is trusted, since its unused columns could pass for a record.
+  if layout.line_length != line.size and has_record(line[1..], layout, acquirer) {
+    return :unreadable("a record starts partway along it, so a line ending may be missing")
   }
 
   read_columns(line, layout, acquirer)
+}
+
+// Whether a whole record starts anywhere in these bytes.
+fn has_record(bytes: [u8], layout: FixedWidth, acquirer: Acquirer) -> Bool {
+  date = layout.columns.date
+  for start in 0..=bytes.size - last_byte(layout.columns) {
+    rest = bytes[start..]
+
+    // The date rules out nearly every start, without allocating.
+    if fields.parse_date(rest[date.from - 1..date.to].trim(), acquirer.dates) is none { continue }
+    if read_columns(rest, layout, acquirer) is :record(_) { return true }
+  }
+
+  false
 }
 
 fn read_columns(line: [u8], layout: FixedWidth, acquirer: Acquirer) -> Reading {

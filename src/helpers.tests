@@ -1,6 +1,7 @@
 // Helpers that the tests share.
 import time { Date }
 import ./records { Cents, Cycle, Entry, Id, Record }
+import ./settings_file { Acquirer }
 
 pub fn date(text: Str) -> Date { Date.parse(text) else panic("that's a date") }
 
@@ -16,3 +17,7 @@ pub fn record(transaction: Id, cycle: Cycle, reference: Id, cents: Cents, day: I
 }
 
 pub const example_settings: [u8] = embed "../example/book/settings.json"
+
+pub fn sender(file_name: Str) -> Acquirer {
+  settings_file.decode(example_settings).sender(file_name) else panic("it's in the example")
+}

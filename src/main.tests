@@ -84,6 +84,32 @@ test "a rejected or unreadable line exits with 1, and the rest is saved" with sc
   })
 }
 
+test "a missing line ending doesn't lose a record without a word" with scenarios {
+  with_tool(() => {
+    write_file(
+      "PAC3",
+      """
+        450T3        R3        20270104000000006000450T4        R4        20270104000000007000
+        450T5        R5        20270104000000008000
+
+        """,
+    )
+    report = """
+      New cases: 1
+        T5  chargeback  2027-01-04  80.00  pacific  R5  PAC3:2
+      New cycles: 0
+      Duplicates: 0
+      Voided: 0
+      Rejected: 0
+      Unreadable lines: 1
+        PAC3:1  it's over 43 bytes long, so a line ending may be missing
+      Book: 1 case, 1 open, 80.00 in dispute
+
+      """
+    expect run_command("merge book PAC3") == CommandResult { exit_code: 1, stdout: report }
+  })
+}
+
 test "a file that can't be read stops the whole run" with scenarios {
   with_tool(() => {
     write_file("northbank-3", "txn_id,arn\n")

@@ -31,7 +31,13 @@ pub type Separator = Text
   where it.size == 1 and csv.Separator.of(it[0]) is not none,
     "must be one ASCII character, and not a quote or a line ending"
 
-pub data FixedWidth { columns: Fields<Span>, skip_prefixes: List<Prefix> = [] }
+pub data FixedWidth {
+  columns: Fields<Span>,
+  skip_prefixes: List<Prefix> = [],
+  line_length: Int? = none,  // In bytes, without the line ending.
+}
+  where line_length is not some(length) or length >= last_byte(columns),
+    "line_length has to reach the end of every column"
 
 pub type Prefix = Text where it.size > 0, "can't be empty"
 
@@ -49,6 +55,11 @@ pub fn Fields.map<T, U, E>(self, convert: fn(T) -> U fails E) -> Fields<U> {
     amount: convert(@amount),
     date: convert(@date),
   }
+}
+
+pub fn last_byte(columns: Fields<Span>) -> Int {
+  Fields { transaction, reference, cycle, amount, date } = columns
+  max(max(max(transaction.to, reference.to), max(cycle.to, amount.to)), date.to)
 }
 
 fn has_distinct_prefixes(acquirers: [Acquirer]) -> Bool {

@@ -18,6 +18,7 @@ table Mistake        | from: Str              | to: Str              | complaint
   long_separator     | `";"`                  | `";;"`               | "one ASCII character"
   empty_separator    | `";"`                  | `""`                 | "one ASCII character"
   backward_span      | `"to": 13`             | `"to": 3`            | "from <= to"
+  short_lines        | `"line_length": 43`    | `"line_length": 42`  | "end of every column"
   skips_all          | `"HDR"`                | `""`                 | "can't be empty"
   short_year         | "YYYYMMDD"             | "YYMMDD"             | "YYYY, MM and DD"
   unknown_cycle      | `"2": "representment"` | `"2": "refund"`      | "cycles"

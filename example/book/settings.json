@@ -44,6 +44,7 @@
       "layout": {
         "type": "fixed_width",
         "skip_prefixes": ["HDR", "TRL"],
+        "line_length": 43,
         "columns": {
           "cycle": {"from": 1, "to": 3},
           "transaction": {"from": 4, "to": 13},

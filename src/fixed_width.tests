@@ -1,0 +1,48 @@
+import ./helpers { sender }
+
+const first = "450T1        R1        20270104000000012550"
+const second = "450T2        R2        20270105000000006000"
+
+// Reads a line of pacific's, whose columns end at byte 43.
+fn read_pacific(line: [u8], line_length: Int?) -> Reading {
+  acquirer = sender("PAC")
+  :fixed_width(layout) = acquirer.layout else panic("pacific's files are fixed width")
+  read_line(line, FixedWidth { ..layout, line_length }, acquirer)
+}
+
+test "two records on one line are unreadable, whatever is between them" {
+  line = "{first}{each("", "\r", " ", "\u{0}", "Corner Cafe")}{second}{each("", "\r")}"
+  expect read_pacific(line, each(none, 43, 120)) is :unreadable(_)
+}
+
+test "a line that was cut off doesn't take digits from the next record" {
+  line = "{first[..each(1..43)]}{second}"
+  expect read_pacific(line, each(none, 43, 120)) is :unreadable(_)
+}
+
+test "with a line length, not even part of a record is dropped" {
+  expect read_pacific("{first}{second[..each(1..43)]}", 43) is :unreadable(_)
+}
+
+test "a header or a trailer doesn't hide a record" {
+  line = "{each("HDR20270104", "TRL1\r")}{second}"
+  expect read_pacific(line, each(none, 43, 54, 120)) is :unreadable(_)
+}
+
+test "a record that begins like a trailer isn't skipped" {
+  acquirer = sender("PAC")
+  :fixed_width(layout) = acquirer.layout else panic("pacific's files are fixed width")
+  expect read_line(first, FixedWidth { ..layout, skip_prefixes: ["450T"] }, acquirer)
+    is :unreadable(_)
+}
+
+test "padding, unused columns and long headers are fine" {
+  expect read_pacific(first.pad_end(200), each(none, 43, 200)) is :record(_)
+  expect read_pacific("{first}Corner Cafe 20261224000000012550", each(none, 120)) is :record(_)
+  expect read_pacific("HDR20270104 Pacific Merchant Services, daily chargebacks", each(none, 120))
+    is :skipped
+}
+
+test "a line of the set length is one record, whatever its unused columns hold" {
+  expect read_pacific("{first}{second}", 86) == read_pacific(first, 43)
+}
