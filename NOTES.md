@@ -6,6 +6,7 @@
 3. **"Arrives after" or "dated after" the deadline?** The spec says both. Here only the representment's own date counts, so merging a file late never voids anything.
 4. **Whose reference is it?** Here a reference belongs to its acquirer, so two acquirers that happen to use the same one don't lose a chargeback. Within one acquirer, the spec is taken at its word: the same reference, cycle and amount is a duplicate even if it names another transaction.
 5. **May an answer be for more than it answers?** Here it may not, though a change in an exchange rate could cause that. All amounts are taken to be in one currency.
+6. **Is it a note, or records between two stray quotes?** In a delimited file, the two can be the same bytes. Here a line that's a whole record is always taken as one, so a record that's quoted in a note, on a line of its own, is merged. The lines around it are then reported as unreadable.
 
 ## Rules that must always hold
 1. A re-sent record is never counted twice: one with the same acquirer reference, cycle and amount as one in the book changes nothing.
@@ -27,6 +28,7 @@
 - Transactions and references are printable ASCII, and are compared exactly, after spaces around them are dropped.
 - An amount is above zero, with no sign or thousands separator. A decimal one has exactly two places.
 - A bad line costs only itself. But a file that's missing, has a wrong header or matches no acquirer stops the run, and nothing is merged.
+- A quoted cell may have line breaks, unless it looks like a record. That's when it has two separators or more, and three of these: a line break, as many separators as a row, a cycle's code, an amount and a date. Its row's lines are then read one by one, so a line with a stray quote is unreadable. A header that looks like a record is wrong.
 - A fixed-width line is unreadable if it has more than blanks after `line_length`. It's also unreadable if a whole record starts partway along it, unless it's exactly that long, or if it's a header or a trailer with a whole record in it. Records that have run together are reported as one line, and none of them is merged.
 - An empty file is a day with no records. A trailer's counts aren't checked.
 - A merge waits for any other merge on the same folder.

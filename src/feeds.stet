@@ -1,18 +1,15 @@
 // Turns one acquirer's file into records.
-import csv
+import ./delimited
 import ./fixed_width
 import ./readings { Reading }
 import ./records { Record }
-import ./settings_file { Acquirer, Delimited, Fields, FixedWidth }
+import ./settings_file { Acquirer, Delimited, FixedWidth }
 
 // Every line that should be a record ends up in one of the two lists.
 pub data Feed { rows: List<Row> = [], bad_lines: List<BadLine> = [] }
 
 pub data Row { line: Int, record: Record }
 pub data BadLine { line: Int, reason: Text }
-
-// Without its header, none of a file can be read.
-pub data BadHeader { reason: Text }
 
 pub fn parse(contents: [u8], acquirer: Acquirer) -> Feed {
   // A line that was cut off in its amount could pass for a smaller one, so it isn't trusted.
@@ -42,66 +39,23 @@ fn parse_fixed_width(lines: [[u8]], layout: FixedWidth, acquirer: Acquirer) -> F
 }
 
 fn parse_delimited(lines: [[u8]], layout: Delimited, acquirer: Acquirer) -> Feed {
-  var feed = Feed {}, header: Header? = none
-  each_csv_row(lines, layout, (line, row) => match (header, row) {
-    (none, :cells(names)) => header = read_header(names, layout)
-    (none, :invalid(reason)) => fail BadHeader { reason }
-    (some(_), :invalid(reason)) => feed.refuse(line, reason)
-    (some(known), :cells(cells)) => if cells.size == known.width {
-      feed.add(line, readings.of_cells(known.positions.map(at => copy cells[at]), acquirer))
+  header_at = lines.find_where(line => not delimited.is_blank(line)) else return Feed {}
+  (header, header_size) = delimited.read_header(lines[header_at..], layout, acquirer)
+
+  var feed = Feed {}, at = header_at + header_size
+  while at < lines.size {
+    size = header.row_size(lines[at..], acquirer)
+    reading = if size == 1 {
+      header.read_row(lines[at], acquirer)
     } else {
-      feed.refuse(line, "it has {cells.size.with_noun("cell", "cells")}, and not {known.width}")
+      header.read_row(lines[at..at + size].join("\n"), acquirer)
     }
-  })
+
+    feed.add(at + 1, reading)
+    at += size
+  }
 
   feed
-}
-
-data Header { width: Size, positions: Fields<Int> }
-
-fn read_header(names: [Text], layout: Delimited) -> Header {
-  positions = layout.columns.map(wanted => {
-    if names.count(name => name.trim() == wanted) > 1 {
-      fail BadHeader { reason: "it has more than one column named {wanted}" }
-    }
-
-    names.find_where(name => name.trim() == wanted)
-      else fail BadHeader { reason: "it has no column named {wanted}" }
-  })
-
-  Header { width: names.size, positions }
-}
-
-type CsvRow = cells([Text]) | invalid(Str)
-
-// Passes on each row, with the line that it starts on.
-fn each_csv_row<E>(lines: [[u8]], layout: Delimited, handle: fn(Int, CsvRow) fails E) {
-  var reader = csv.line_reader(layout.separator[0]), next = 0
-
-  // A stray quote then costs only its own line, and doesn't swallow the records after it.
-  reader.reread_after_error = true
-  reader.max_row_bytes = Size.largest()
-
-  loop {
-    step = if reader.reread_next() is some(again) {
-      again
-    } else if lines.get(next) is some(line) {
-      next += 1
-
-      // A column that isn't used, such as the merchant's name, may be in any encoding.
-      reader.add_line(line.utf8_lossy() + "\n")
-    } else if reader.is_mid_row() {
-      reader.end()
-    } else {
-      return
-    }
-
-    match step {
-      :row => handle(reader.line, :cells(reader.row))
-      :invalid(kind) => handle(reader.line, :invalid("{kind.message()}"))
-      :need_input => {}
-    }
-  }
 }
 
 fn Feed.add(edit self, line: Int, take reading: Reading) {

@@ -1,3 +1,4 @@
+import ./delimited { BadHeader }
 import ./helpers { record, sender }
 import ./records { Id }
 
@@ -49,6 +50,73 @@ test "a bad line is named, and costs only itself" {
   feed = northbank("{good_line}{flaw.line}\n{good_line}")
   expect feed.rows.map(row => row.line) == [2, 4]
   expect feed.bad_lines is [bad] and bad.line == 3 and bad.reason.contains(flaw.complaint)
+}
+
+const opens_quote = "T1,R1,CB1,125.50,2027-01-04,\"Joes Diner\n"
+const closes_quote = "T3,R3,CB1,3.00,2027-01-04,Subs 12\"\n"
+
+fn Feed.bad_line_numbers(self) -> List<Int> { @bad_lines.map(bad => bad.line) }
+
+test "two stray quotes don't swallow the records between them" {
+  feed = northbank("{opens_quote}{good_line}{closes_quote}{good_line}")
+  expect feed.rows == [good_row(3, "northbank"), good_row(5, "northbank")]
+  expect feed.bad_line_numbers() == [2, 4]
+}
+
+test "two stray quotes don't swallow a line that's bad in another way too" {
+  for flaw in Flaw.all {
+    feed = northbank("{opens_quote}{flaw.line.trim_suffix("\"oops")}Subs 12\"\n")
+    expect feed.rows.is_empty() and feed.bad_line_numbers() == [2, 3]
+  }
+
+  feed = northbank("{opens_quote}{each("T3,CB1,3.00,Subs", "T3,R3,??,-3.00,2027-01-04,Subs")}\"\n")
+  expect feed.rows.is_empty() and feed.bad_line_numbers() == [2, 3]
+}
+
+test "stray quotes in different columns cost only their own lines" {
+  feed = northbank("{opens_quote}{good_line}T3,R3\",CB1,3.00,2027-01-04,\n")
+  expect feed.rows == [good_row(3, "northbank")] and feed.bad_line_numbers() == [2, 4]
+}
+
+test "two rows that have run together are unreadable, even between quotes" {
+  feed = northbank(each(good_line.trim() + good_line, opens_quote.trim() + closes_quote))
+  expect feed.rows.is_empty() and feed.bad_line_numbers() == [2]
+}
+
+test "a header doesn't swallow a record" {
+  file = each(
+    "{header.trim()}{good_line}",
+    "{header.replace("note", "\"note")}{good_line}{closes_quote}",
+  )
+  expect parse(file, sender("northbank-")) fails BadHeader { .. }
+}
+
+test "an address or a note isn't taken for a record" {
+  note = each(
+    "Harbor Books, Inc.\r\n1 Main St, Suite 4,\n\nSpringfield, IL, 62701, USA",
+    "He said \"\"no\"\", twice,\n2027-01-03",
+    "refunded, 12.50, 2027-01-03",
+  )
+  expect northbank("{good_line.trim()}\"{note}\"\n") == Feed { rows: [good_row(2, "northbank")] }
+}
+
+test "any column may have line breaks, and so may its name" {
+  file = "\n\"first\nnote\",{header}\"a\nb\",{good_line.trim()}\"c\nd\"\n,{good_line}"
+  expect parse(file, sender("northbank-"))
+    == Feed { rows: [good_row(4, "northbank"), good_row(7, "northbank")] }
+}
+
+test "a bad row of several lines is reported once, for what's wrong with it" {
+  feed = northbank("T1,R1,CB1,-1.00,2027-01-04,\"a\nb\"\n")
+  expect feed.bad_lines is [bad] and bad.line == 2 and bad.reason.contains("the amount")
+}
+
+test "a number in a note is only one sign of a record" {
+  var acquirer = sender("rheinpay_")
+  (acquirer.amounts, acquirer.dates) = (:cents, "YYYYMMDD")
+  note = "Hof;Haus;{each("1", "20270104", "80331")}\nBerlin"
+  file = "Datum;Stufe;Transaktion;Referenz;Betrag;Ort\n20270104;1;T1;R1;12550;\"{note}\"\n"
+  expect parse(file, acquirer) == Feed { rows: [good_row(2, "rheinpay")] }
 }
 
 test "a fixed-width line has to reach the end of every field" {

@@ -110,6 +110,35 @@ test "a missing line ending doesn't lose a record without a word" with scenarios
   })
 }
 
+test "two stray quotes don't lose records without a word" with scenarios {
+  with_tool(() => {
+    write_file(
+      "northbank-3",
+      """
+        txn_id,arn,type,amount,date,merchant
+        T3,R3,CB1,30.00,2027-01-04,"Joes Diner
+        T4,R4,CB1,40.00,2027-01-04,Corner Cafe
+        T5,R5,CB1,50.00,2027-01-04,Subs 12"
+
+        """,
+    )
+    report = """
+      New cases: 1
+        T4  chargeback  2027-01-04  40.00  northbank  R4  northbank-3:3
+      New cycles: 0
+      Duplicates: 0
+      Voided: 0
+      Rejected: 0
+      Unreadable lines: 2
+        northbank-3:2  a quote isn't closed
+        northbank-3:4  an unquoted cell contains a quote
+      Book: 1 case, 1 open, 40.00 in dispute
+
+      """
+    expect run_command("merge book northbank-3") == CommandResult { exit_code: 1, stdout: report }
+  })
+}
+
 test "a file that can't be read stops the whole run" with scenarios {
   with_tool(() => {
     write_file("northbank-3", "txn_id,arn\n")

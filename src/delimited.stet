@@ -1,0 +1,109 @@
+// Reads the rows of a delimited file. A quoted cell may have line breaks, so two stray quotes can
+// make one valid cell of all the records between them. A cell that may hide one isn't accepted.
+import csv
+import ./fields
+import ./readings { Reading }
+import ./settings_file { Acquirer, Delimited, Fields, Separator }
+
+pub type Header { separator: Separator, width: Size, positions: Fields<Int> }
+
+// Without its header, none of a file can be read.
+pub data BadHeader { reason: Text }
+
+data BadRow { reason: Text }
+
+pub fn is_blank(line: [u8]) -> Bool { line.is_empty() or line == "\r" }
+
+// Reads the header that these lines begin with, and says how many of them it takes up.
+pub fn read_header(lines: [[u8]], layout: Delimited, acquirer: Acquirer) -> (Header, Size) {
+  size = lines_to_close_quotes(lines)
+  names = split_cells(lines[..size].join("\n"), layout.separator) catch e {
+    fail BadHeader { reason: e.reason }
+  }
+
+  if looks_like_record(names.join(layout.separator), layout.separator, names.size, acquirer) {
+    fail BadHeader { reason: "it seems to have a record in it" }
+  }
+
+  positions = layout.columns.map(wanted => {
+    if names.count(name => name.trim() == wanted) > 1 {
+      fail BadHeader { reason: "it has more than one column named {wanted}" }
+    }
+
+    names.find_where(name => name.trim() == wanted)
+      else fail BadHeader { reason: "it has no column named {wanted}" }
+  })
+
+  (Header { separator: layout.separator, width: names.size, positions }, size)
+}
+
+// Returns the number of lines in the row that these begin with. If they don't make one sound row,
+// the first stands alone, and so a stray quote costs only its own line.
+pub fn Header.row_size(self, lines: [[u8]], acquirer: Acquirer) -> Size {
+  size = lines_to_close_quotes(lines)
+  if size == 1 or lines[1..size].any(line => @read_row(line, acquirer) is :record(_)) { return 1 }
+
+  _ = @cells_of(lines[..size].join("\n"), acquirer) catch _ { return 1 }
+  size
+}
+
+pub fn Header.read_row(self, row: [u8], acquirer: Acquirer) -> Reading {
+  if is_blank(row) { return :skipped }
+
+  cells = @cells_of(row, acquirer) catch e { return :unreadable(e.reason) }
+  readings.of_cells(@positions.map(position => copy cells[position]), acquirer)
+}
+
+fn Header.cells_of(self, row: [u8], acquirer: Acquirer) -> List<Text> {
+  cells = split_cells(row, @separator)
+  if cells.size != @width {
+    fail BadRow { reason: "it has {cells.size.with_noun("cell", "cells")}, and not {@width}" }
+  }
+
+  if cells.any(cell => looks_like_record(cell, @separator, @width, acquirer)) {
+    fail BadRow { reason: "a quoted cell seems to have a record in it" }
+  }
+
+  cells
+}
+
+// Returns 1 if the first line leaves no quote open, or no later one closes it.
+fn lines_to_close_quotes(lines: [[u8]]) -> Size {
+  if not has_unpaired_quote(lines[0]) { return 1 }
+  if lines[1..].find_where(has_unpaired_quote) is some(between) { between + 2 } else { 1 }
+}
+
+fn has_unpaired_quote(line: [u8]) -> Bool { line.count(byte => byte == '"') % 2 == 1 }
+
+fn split_cells(row: [u8], separator: Separator) -> List<Text> {
+  // A column that isn't used, such as the merchant's name, may be in any encoding.
+  text = (row.strip_suffix("\r") else row).utf8_lossy()
+  var reader = csv.reader_with_blank_lines(text, separator[0])
+  _ = reader.next() catch e { fail BadRow { reason: "{e.kind.message()}" } }
+  reader.row
+}
+
+// A hidden record may be damaged too, so any three of its five signs are enough. An address or a
+// note seldom has more than the first two.
+fn looks_like_record(text: Str, separator: Separator, width: Size, acquirer: Acquirer) -> Bool {
+  separators = text.bytes.count(byte => byte == separator[0])
+  if separators < 2 { return false }
+
+  parts = text.lines().flat_map(line => line.split_text(separator).map(part => part.trim()))
+  signs = [
+    text.has('\n'),
+    separators >= width - 1,
+    parts.any(part => acquirer.cycles.has(part)),
+    parts.any(part => fields.parse_date(part, acquirer.dates) is not none),
+    parts.any(part => is_amount(part, acquirer)),
+  ]
+
+  signs.count(is_there => is_there) >= 3
+}
+
+// In cents, a date or a cycle's code can be a number too, but one part is only one sign.
+fn is_amount(part: Str, acquirer: Acquirer) -> Bool {
+  fields.parse_cents(part, acquirer.amounts) is not none
+    and fields.parse_date(part, acquirer.dates) is none
+    and not acquirer.cycles.has(part)
+}
