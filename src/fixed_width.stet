@@ -2,7 +2,7 @@
 // so a missing line ending could hide a record there. A line that may hide one is unreadable.
 import ./fields
 import ./readings { Reading }
-import ./settings_file { Acquirer, FixedWidth, last_byte }
+import ./settings_file { Acquirer, Fields, FixedWidth, last_byte }
 
 data TooShort {}
 
@@ -29,12 +29,16 @@ pub fn read_line(whole_line: [u8], layout: FixedWidth, acquirer: Acquirer) -> Re
 
 // Whether a whole record starts anywhere in these bytes.
 fn has_record(bytes: [u8], layout: FixedWidth, acquirer: Acquirer) -> Bool {
-  date = layout.columns.date
-  for start in 0..=bytes.size - last_byte(layout.columns) {
+  Fields { date, cycle, .. } = layout.columns
+  last_start = min(bytes.size - last_byte(layout.columns), bytes.trim_end().size - date.from)
+  for start in 0..=last_start {
     rest = bytes[start..]
 
-    // The date rules out nearly every start, without allocating.
+    // The date and the cycle rule out nearly every start, without allocating.
     if fields.parse_date(rest[date.from - 1..date.to].trim(), acquirer.dates) is none { continue }
+    code = rest[cycle.from - 1..cycle.to].trim().utf8() else continue
+    if not acquirer.cycles.has(code) { continue }
+
     if read_columns(rest, layout, acquirer) is :record(_) { return true }
   }
 
