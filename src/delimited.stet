@@ -21,7 +21,8 @@ pub fn read_header(lines: [[u8]], layout: Delimited, acquirer: Acquirer) -> (Hea
     fail BadHeader { reason: e.reason }
   }
 
-  if looks_like_record(names.join(layout.separator), layout.separator, names.size, acquirer) {
+  if names.any(name => is_date(name.trim(), acquirer))
+      or looks_like_record(names.join(layout.separator), layout.separator, names.size, acquirer) {
     fail BadHeader { reason: "it seems to have a record in it" }
   }
 
@@ -42,6 +43,9 @@ pub fn read_header(lines: [[u8]], layout: Delimited, acquirer: Acquirer) -> (Hea
 pub fn Header.row_size(self, lines: [[u8]], acquirer: Acquirer) -> Size {
   size = lines_to_close_quotes(lines)
   if size == 1 or lines[1..size].any(line => @read_row(line, acquirer) is :record(_)) { return 1 }
+
+  unquoted = lines[..size].map(line => line.utf8_lossy().replace(`"`, ""))
+  if unquoted.count(line => looks_like_record(line, @separator, @width, acquirer)) > 1 { return 1 }
 
   _ = @cells_of(lines[..size].join("\n"), acquirer) catch _ { return 1 }
   size
@@ -90,20 +94,31 @@ fn looks_like_record(text: Str, separator: Separator, width: Size, acquirer: Acq
   if separators < 2 { return false }
 
   parts = text.lines().flat_map(line => line.split_text(separator).map(part => part.trim()))
+  has_line_break = text.has('\n')
   signs = [
-    text.has('\n'),
+    has_line_break,
     separators >= width - 1,
     parts.any(part => acquirer.cycles.has(part)),
-    parts.any(part => fields.parse_date(part, acquirer.dates) is not none),
+    parts.any(part => is_date(part, acquirer) or (not has_line_break and has_date(part, acquirer))),
     parts.any(part => is_amount(part, acquirer)),
   ]
 
   signs.count(is_there => is_there) >= 3
 }
 
+fn is_date(part: [u8], acquirer: Acquirer) -> Bool {
+  fields.parse_date(part, acquirer.dates) is not none
+}
+
+// Where a line ending is missing, one row's last cell is joined to the next one's first.
+fn has_date(part: [u8], acquirer: Acquirer) -> Bool {
+  size = acquirer.dates.size
+  is_date(part.first_items(size), acquirer) or is_date(part.last_items(size), acquirer)
+}
+
 // In cents, a date or a cycle's code can be a number too, but one part is only one sign.
 fn is_amount(part: Str, acquirer: Acquirer) -> Bool {
   fields.parse_cents(part, acquirer.amounts) is not none
-    and fields.parse_date(part, acquirer.dates) is none
+    and not is_date(part, acquirer)
     and not acquirer.cycles.has(part)
 }

@@ -78,14 +78,26 @@ test "stray quotes in different columns cost only their own lines" {
   expect feed.rows == [good_row(3, "northbank")] and feed.bad_line_numbers() == [2, 4]
 }
 
+test "two records aren't one row, even if that would fit the header" {
+  file = "{header.trim()},a,b,c\n{opens_quote}T2,R2,CB1\",2.00,2027-01-04,\n"
+  expect parse(file, sender("northbank-")).bad_line_numbers() == [2, 3]
+}
+
 test "two rows that have run together are unreadable, even between quotes" {
   feed = northbank(each(good_line.trim() + good_line, opens_quote.trim() + closes_quote))
   expect feed.rows.is_empty() and feed.bad_line_numbers() == [2]
 }
 
+test "two rows that have run together between quotes don't make one transaction" {
+  file = "Datum;Stufe;Transaktion;Referenz;Betrag\n"
+    + "04.01.2027;1;\"T1;R1;125,5004.01.2027;1;T2\";R2;60,00\n"
+  expect parse(file, sender("rheinpay_")) is Feed { rows: [], bad_lines: [BadLine { line: 2, .. }] }
+}
+
 test "a header doesn't swallow a record" {
   file = each(
     "{header.trim()}{good_line}",
+    "{header.trim()}{good_line.replace("CB1,", "CB1?")}",
     "{header.replace("note", "\"note")}{good_line}{closes_quote}",
   )
   expect parse(file, sender("northbank-")) fails BadHeader { .. }
