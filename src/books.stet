@@ -87,6 +87,16 @@ pub fn Book.add(edit self, record: Record, calendar: Calendar) -> Outcome {
     }
   }
 
+  // A later record is kept in its case exactly as it was sent, and nothing else there changes.
+  claim if (old @cases).get(record.transaction) is some(was) {
+    @cases.get(record.transaction) is some(case) and match result {
+      :new_cycle => case.is_moved_on(was, record.cycle, record.entry)
+      :voided(deadline) => deadline == was.deadline and case.has_just_voided(was, record.entry)
+      :duplicate(_) | :rejected(_) => case == was
+      :new_case => false
+    }
+  }
+
   // The money that moves.
   claim @disputed_cents - old @disputed_cents == match result {
     :new_case | :new_cycle => if record.cycle is :representment {

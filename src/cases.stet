@@ -23,7 +23,13 @@ pub type Case {
 
 pub Case is Json
 
-pub fn Case.new(chargeback: Entry, deadline: Date) -> Case { Case { chargeback, deadline } }
+pub fn Case.new(chargeback: Entry, deadline: Date) -> Case {
+  claim result.chargeback == chargeback and result.deadline == deadline
+  claim result.representment is none and result.second_chargeback is none
+  claim result.voided.is_empty()
+
+  Case { chargeback, deadline }
+}
 
 pub fn Case.cycle(self) -> Cycle {
   if @second_chargeback is not none { return :second_chargeback }
@@ -76,14 +82,37 @@ pub spec fn Case.awaits(self, cycle: Cycle, entry: Entry) -> Bool {
   }
 }
 
+// Whether this case is `earlier` with `entry` standing as this cycle, and no other change.
+pub spec fn Case.is_moved_on(self, earlier: Case, cycle: Cycle, entry: Entry) -> Bool {
+  @chargeback == earlier.chargeback
+    and @deadline == earlier.deadline
+    and @voided == earlier.voided
+    and match cycle {
+      :chargeback => false
+      :representment => @representment == entry and @second_chargeback is none
+      :second_chargeback => @representment == earlier.representment and @second_chargeback == entry
+    }
+}
+
+// Whether this case is `earlier` with `entry` voided, and no other change.
+pub spec fn Case.has_just_voided(self, earlier: Case, entry: Entry) -> Bool {
+  @chargeback == earlier.chargeback
+    and @deadline == earlier.deadline
+    and @voided == earlier.voided + [entry]
+    and @representment == earlier.representment
+    and @second_chargeback == earlier.second_chargeback
+}
+
 // Takes a record that's known not to be a duplicate.
 pub fn Case.add(edit self, cycle: Cycle, entry: Entry) -> Outcome {
   claim @continues(old self)
   claim (result is :new_cycle) == (old self).awaits(cycle, entry)
   claim (result is :voided(_)) == (cycle is :representment and entry.date > @deadline)
   claim match result {
-    :new_cycle => @cycle() == cycle and cycle.step == (old self).cycle().step + 1
-    :voided(_) => self == Case { ..old self, voided: @voided } and @voided == old @voided + [entry]
+    :new_cycle => @cycle() == cycle
+      and cycle.step == (old self).cycle().step + 1
+      and @is_moved_on(old self, cycle, entry)
+    :voided(deadline) => deadline == @deadline and @has_just_voided(old self, entry)
     :rejected(_) => self == old self
     :new_case | :duplicate(_) => false
   }
