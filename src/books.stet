@@ -1,8 +1,9 @@
 // The case book: every case by its card transaction, and the total that's in dispute.
 import maps
+import time { Date }
 import ./calendar { Calendar }
 import ./cases { Case }
-import ./records { Id, RecordKey, Outcome, Record }
+import ./records { Entry, Id, RecordKey, Outcome, Record }
 
 pub type Book {
   pub readonly cases: Map<Id, Case> = Map(),
@@ -52,17 +53,21 @@ pub fn Book.restore(edit self, transaction: Id, take case: Case) {
 
 pub fn Book.open_cases(self) -> Int { @cases.count((_, case) => case.is_open()) }
 
-spec fn Book.has(self, key: RecordKey) -> Bool {
-  any _, case in @cases { case.has(key) }
+spec fn Book.has_original_of(self, record: Record) -> Bool {
+  any _, case in @cases { case.has_original_of(record) }
 }
 
 pub fn Book.add(edit self, record: Record, calendar: Calendar) -> Outcome {
   // A duplicate is any record that's already in a case's history, and it changes nothing.
-  claim (result is :duplicate(_)) == (old self).has(record.key())
+  claim (result is :duplicate(_)) == (old self).has_original_of(record)
+  claim if result is :duplicate(original) {
+    @cases.get(original) is some(case) and case.has_original_of(record)
+  }
+
   claim if result is :duplicate(_) | :rejected(_) {
     identical(self, old self)
   } else {
-    @has(record.key())
+    @has_original_of(record)
   }
 
   // No history is lost, and no other transaction's case is touched.
@@ -130,4 +135,23 @@ fn Book.open_case(edit self, record: Record, calendar: Calendar) -> Outcome {
   @disputed_cents += record.entry.cents
   @filed_under[record.key()] = record.transaction
   :new_case
+}
+
+// Nobody is charged twice: once the book has taken a record, sending it again changes nothing, even
+// with another date, for another transaction or after the settings have changed.
+pub fn resending_is_harmless(
+  take book: Book,
+  record: Record,
+  transaction: Id,
+  date: Date,
+  calendars: (Calendar, Calendar),
+) -> Bool {
+  claim result
+
+  var once = book
+  if once.add(record, calendars.0) is :rejected(_) { return true }
+
+  var twice = copy once
+  resent = Record { transaction, cycle: record.cycle, entry: Entry { ..record.entry, date } }
+  twice.add(resent, calendars.1) is :duplicate(_) and twice == once
 }

@@ -1,7 +1,7 @@
 // One card transaction's dispute, and the rules for its cycles.
 import json { Json }
 import time { Date }
-import ./records { Cycle, Entry, Outcome, RecordKey, Rejection }
+import ./records { Cycle, Entry, Outcome, Record, RecordKey, Rejection }
 
 pub type Case {
   pub readonly chargeback: Entry,
@@ -43,6 +43,16 @@ pub fn Case.disputed_cents(self) -> Int {
 }
 
 pub fn Case.is_open(self) -> Bool { @disputed_cents() > 0 }
+
+// Whether `record` repeats one in the case's history, even a voided one.
+pub spec fn Case.has_original_of(self, record: Record) -> Bool {
+  claim result == @has(record.key())
+
+  record.repeats(:chargeback, @chargeback)
+    or (@representment is some(answer) and record.repeats(:representment, answer))
+    or (@second_chargeback is some(second) and record.repeats(:second_chargeback, second))
+    or any late in @voided { record.repeats(:representment, late) }
+}
 
 // Whether the case's history has a record with this key, even a voided one.
 pub spec fn Case.has(self, key: RecordKey) -> Bool {

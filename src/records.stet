@@ -21,6 +21,14 @@ pub Entry is Json
 
 pub data Record { transaction: Id, cycle: Cycle, entry: Entry }
 
+// What makes a duplicate. This is kept apart from the keys below, so that it can check them.
+pub spec fn Record.repeats(self, cycle: Cycle, earlier: Entry) -> Bool {
+  @entry.acquirer == earlier.acquirer
+    and @entry.reference == earlier.reference
+    and @cycle == cycle
+    and @entry.cents == earlier.cents
+}
+
 // Two records with the same key are one record that was sent twice.
 pub data RecordKey { acquirer: Id, reference: Id, cycle: Cycle, cents: Cents }
 
