@@ -3,12 +3,22 @@ import time { Date, DayNumber }
 
 pub type ResponseDays = Int where it >= 1
 
-pub type Calendar { response_days: ResponseDays, holidays: Set<DayNumber> }
+pub type Calendar { pub readonly response_days: ResponseDays, holidays: Set<DayNumber> }
 
 const last_day = 2_932_896  // 9999-12-31
 
 pub fn Calendar.new(response_days: ResponseDays, holidays: [Date]) -> Calendar {
+  claim result.response_days == response_days
+  claim result.counts_weekdays_except(holidays)
+
   Calendar { response_days, holidays: Set.of(holidays.map(holiday => holiday.day_number())) }
+}
+
+// Whether the business days are Monday to Friday, apart from these holidays.
+pub spec fn Calendar.counts_weekdays_except(self, holidays: [Date]) -> Bool {
+  every date: Date {
+    @is_business_day(date.day_number()) == (date.weekday() <= 5 and not holidays.has(date))
+  }
 }
 
 fn Calendar.is_business_day(self, day: DayNumber) -> Bool {
@@ -31,6 +41,11 @@ pub fn Calendar.deadline(self, charged_back: Date) -> Date? {
     some(deadline) => @is_business_day(deadline.day_number())
       and @business_days(charged_back.day_number(), deadline.day_number()) == @response_days
     none => @business_days(charged_back.day_number(), last_day) < @response_days
+  }
+
+  // An acquirer never has fewer days to answer in than the settings promise.
+  claim if result is some(deadline) {
+    deadline > charged_back and time.days_between(charged_back, deadline) >= @response_days
   }
 
   first = charged_back.day_number()

@@ -70,7 +70,11 @@ fn has_distinct_prefixes(acquirers: [Acquirer]) -> Bool {
 
 pub fn decode(contents: [u8]) -> Settings { json.decode_strict<Settings>(contents) }
 
-pub fn Settings.calendar(self) -> Calendar { Calendar(@response_days, @holidays) }
+pub fn Settings.calendar(self) -> Calendar {
+  claim result.response_days == @response_days and result.counts_weekdays_except(@holidays)
+
+  Calendar(@response_days, @holidays)
+}
 
 // Finds who sent a file, by how the last part of its path begins.
 pub fn Settings.sender(self, path: Str) -> read Acquirer? {
