@@ -41,8 +41,19 @@ pub fn read_header(lines: [[u8]], layout: Delimited, acquirer: Acquirer) -> (Hea
 // Returns the number of lines in the row that these begin with. If they don't make one sound row,
 // the first stands alone, and so a stray quote costs only its own line.
 pub fn Header.row_size(self, lines: [[u8]], acquirer: Acquirer) -> Size {
+  require not lines.is_empty()
+  claim 1 <= result <= lines.size
+
+  // A row only goes on while a quote is open, and never takes in a line that's a record by itself.
+  claim if result > 1 {
+    every at in 0..result {
+      (lines[at].count(byte => byte == '"') % 2 == 1) == (at == 0 or at == result - 1)
+        and @read_row(lines[at], acquirer) is not :record(_)
+    }
+  }
+
   size = lines_to_close_quotes(lines)
-  if size == 1 or lines[1..size].any(line => @read_row(line, acquirer) is :record(_)) { return 1 }
+  if size == 1 or lines[..size].any(line => @read_row(line, acquirer) is :record(_)) { return 1 }
 
   unquoted = lines[..size].map(line => line.utf8_lossy().replace(`"`, ""))
   if unquoted.count(line => looks_like_record(line, @separator, @width, acquirer)) > 1 { return 1 }
@@ -52,6 +63,8 @@ pub fn Header.row_size(self, lines: [[u8]], acquirer: Acquirer) -> Size {
 }
 
 pub fn Header.read_row(self, row: [u8], acquirer: Acquirer) -> Reading {
+  claim (result is :skipped) == is_blank(row)
+
   if is_blank(row) { return :skipped }
 
   cells = @cells_of(row, acquirer) catch e { return :unreadable(e.reason) }

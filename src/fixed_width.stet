@@ -6,7 +6,20 @@ import ./settings_file { Acquirer, Fields, FixedWidth, last_byte }
 
 data TooShort {}
 
+// Whether a line is blank, or begins like a header or a trailer.
+pub spec fn may_skip(line: [u8], layout: FixedWidth) -> Bool {
+  (every byte in line { byte.is_space() })
+    or any prefix in layout.skip_prefixes { line.starts_with(prefix) }
+}
+
 pub fn read_line(whole_line: [u8], layout: FixedWidth, acquirer: Acquirer) -> Reading {
+  claim if result is :skipped { may_skip(whole_line, layout) }
+
+  // With a line length, nothing can hide past the end of a line that's accepted or skipped.
+  claim if result is not :unreadable(_) and layout.line_length is some(length) {
+    every at in length..whole_line.size { whole_line[at].is_space() }
+  }
+
   line = whole_line.strip_suffix("\r") else whole_line
   if line.trim().is_empty() { return :skipped }
 
