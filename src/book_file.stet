@@ -10,15 +10,30 @@ SavedBook is Json { is_saved = true }
 pub data Damaged { reason: Text }
 
 pub fn encode(book: Book) -> Text {
+  claim json.try_decode<SavedBook>(result) is some(saved)
+    and saved.cases == book.cases
+    and saved.disputed_cents == book.disputed_cents
+
   json.encode(SavedBook { disputed_cents: book.disputed_cents, cases: book.cases })
 }
 
 // Fails if the file breaks any of the book's rules, as it may after an edit by hand.
 pub fn decode(contents: [u8]) -> Book {
+  // Loading drops no case, and adds or changes none.
+  claim if succeeds {
+    json.decode_saved<SavedBook>(contents) returns saved
+      and result.cases == saved.cases
+      and result.disputed_cents == saved.disputed_cents
+  }
+
   saved = json.decode_saved<SavedBook>(contents) catch e { fail Damaged { reason: "{e}" } }
 
   var book = Book()
   for transaction, case in saved.cases {
+    invariant every id: Id {
+      book.cases.get(id) == if _rest.has(id) { none } else { saved.cases.get(id) }
+    }
+
     book.restore(transaction, case) catch SharedRecord { .. } {
       fail Damaged { reason: "a record of {transaction} is in another case too" }
     }
