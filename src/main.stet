@@ -21,6 +21,9 @@ Command is cli.Cli
 
 type Files = List<cli.File> where it.size > 0
 
+// No other command changes a file.
+claim never uses files except [files.read, merge_files]
+
 // A reason to stop, in words for the user.
 data Problem { message: Text }
 
@@ -51,6 +54,9 @@ fn read_feed(file: cli.File, settings: Settings) -> feeds.Feed {
 }
 
 fn needs_attention(merged: Merged) -> Bool {
+  claim result or every decision in merged.decisions { decision.outcome is not :rejected(_) }
+  claim result or every lines in merged.bad_lines { lines.size == 0 }
+
   merged.decisions.any(decision => decision.outcome is :rejected(_))
     or merged.bad_lines.any(lines => not lines.is_empty())
 }
@@ -58,6 +64,19 @@ fn needs_attention(merged: Merged) -> Bool {
 fn merge_files(folder: Path, files: [cli.File]) -> u8 {
   // Once the book is saved, these records are duplicates, so a lost report couldn't be made again.
   claim before io.save(_, _, _) { io.write_stdout returned _ }
+
+  // The book is read under the lock, and replaced in one step. A run only succeeds if it's saved.
+  claim before load_book(_) { io.lock returned _ }
+  claim io.save.calls.size <= 1
+  claim if succeeds { io.save returned _ }
+  claim never uses files except [files.read, io.lock, io.save]
+
+  // Exit code 0 means that the report has no unreadable line and no rejected record.
+  claim if succeeds {
+    any report.of_merge(reported, _, _) returned _ {
+      result == if needs_attention(reported) { 1 } else { 0 }
+    }
+  }
 
   settings = load_settings(folder)
   calendar = settings.calendar()
