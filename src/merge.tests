@@ -1,7 +1,7 @@
 import sim { always }
 import ./books { Book }
 import ./calendar { Calendar }
-import ./helpers { record }
+import ./helpers { date, record }
 import ./model { Model, Sample }
 
 // The book is behind a port here, so that `always` can watch it.
@@ -73,6 +73,39 @@ test "merging the same files again changes nothing" (samples: List<List<Sample>>
   once = Watched.snapshot()
   _ = merge_at_any_speed(records_of(samples))
   expect Watched.snapshot() == once
+}
+
+test "a file that takes days to arrive loses nobody's records, or their turn" {
+  merged = merge(
+    2,
+    file => {
+      _ = tasks.sleep(72h * file)
+      feed_of([record("T1", if file == 0 { :representment } else { :chargeback }, "R1", 500, 4)])
+    },
+    sent => Watched.add(sent),
+  )
+  expect merged.decisions.map(decision => decision.outcome) == [:new_case, :new_cycle]
+}
+
+test "each file's bad lines stay with it, whichever is read first" {
+  merged = simulate(
+    () => merge(
+      3,
+      file => {
+        _ = tasks.sleep(1s * Sim.below(3))
+        Feed { bad_lines: [BadLine { line: file + 1, reason: "it's too short" }] }
+      },
+      sent => Watched.add(sent),
+    )
+  )
+  expect merged.bad_lines.map(lines => lines.map(bad => bad.line)) == [[1], [2], [3]]
+}
+
+test "a chargeback that can't have a deadline is passed on as rejected" {
+  var last = record("T1", :chargeback, "R1", 500, 4)
+  last.entry.date = date("9999-12-31")
+  expect merge_at_any_speed([[last]]).decisions
+    is [Decision { outcome: :rejected(:no_deadline), .. }]
 }
 
 data Unreadable {}

@@ -46,3 +46,21 @@ code=0
 "$PROGRAM" merge book northbank-4 > report || code=$?
 test "$code" = 1
 grep -qx 'Unreadable lines: 100000' report
+
+# Two stray quotes, as far apart as they can be, cost only their own lines.
+northbank CB1 04 04 | sed '2s/,2027/,"2027/; $s/$/"/' > northbank-5
+code=0
+"$PROGRAM" merge book northbank-5 > report || code=$?
+test "$code" = 1
+grep -qx 'Duplicates: 99998' report
+grep -qx 'Unreadable lines: 2' report
+
+# A thousand records have lost their line endings. That's noticed even without a line length.
+grep -v line_length book/settings.json > settings.json
+mv settings.json book/settings.json
+{ cat PAC* | tr -d '\n'; echo; } > joined
+mv joined PAC-joined
+code=0
+"$PROGRAM" merge book PAC-joined > report || code=$?
+test "$code" = 1
+grep -qx 'Unreadable lines: 1' report
