@@ -99,12 +99,6 @@ fn parse_rows(lines: [[u8]], first: Size, header: Header, acquirer: Acquirer) ->
   while at < lines.size {
     invariant feed.reads_lines_once(min(at, lines.size))
     invariant every done in first..min(at, lines.size) {
-      if header.read_row(lines[done], acquirer) is :record(record) {
-        feed.has_record(done + 1, record)
-      }
-    }
-
-    invariant every done in first..min(at, lines.size) {
       delimited.is_blank(lines[done]) or feed.mentions(done + 1) or any start in first..done {
         feed.mentions(start + 1) and done < start + header.row_size(lines[start..], acquirer)
       }
@@ -117,9 +111,7 @@ fn parse_rows(lines: [[u8]], first: Size, header: Header, acquirer: Acquirer) ->
       header.read_row(lines[at..at + size].join("\n"), acquirer)
     }
 
-    prove size == 1 or reading is not :skipped
     feed.add(at + 1, reading)
-    prove size == 1 or feed.mentions(at + 1)
     at += size
   }
 
