@@ -28,7 +28,9 @@
 - Transactions and references are printable ASCII, and are compared exactly, after spaces around them are dropped.
 - An amount is above zero, with no sign or thousands separator. A decimal one has exactly two places.
 - A bad line costs only itself. But a file that's missing, has a wrong header or matches no acquirer stops the run, and nothing is merged.
-- A quoted cell may have line breaks, unless it looks like a record, or two of its row's lines do. That's when it has two separators or more, and three of these: a line break, as many separators as a row, a cycle's code, an amount and a date. Its row's lines are then read one by one, so a line with a stray quote is unreadable. A header is wrong if it looks like a record, or has a date for a name.
-- A fixed-width line is unreadable if it has more than blanks after `line_length`. It's also unreadable if a whole record starts partway along it, unless it's exactly that long, or if it's a header or a trailer with a whole record in it. Records that have run together are reported as one line, and none of them is merged.
+- A quoted cell may have line breaks. But if a cell looks like a record, or two of its row's lines do, those lines are read one by one, and any with that cell or a stray quote is unreadable. A header is wrong if it looks like a record, or has a date for a name.
+- Text looks like a record if it has at least two separators, and three of these: a line break, as many separators as a row, a cycle's code, an amount and a date.
+- A fixed-width line is unreadable if it has more than blanks after `line_length`, or is a header or a trailer with a whole record in it. So is one in which a whole record starts partway along, unless it's exactly `line_length` long.
+- Records that have run together are reported as one line, and none of them is merged.
 - An empty file is a day with no records. A trailer's counts aren't checked.
 - A merge waits for any other merge on the same folder.

@@ -35,20 +35,32 @@ The book and the files are held in memory. A million records take about 5 second
 | `omits_last_line_ending` | Set it to true if its files end without one. Otherwise such a line is taken to be cut short, and is reported as unreadable. |
 
 ## What's proved
-These hold for every book, and every record that's added to it:
+The proofs are about calls that finish. That none panics is only tested.
+
+**The book.** These hold for every book, and every record that's added to it:
 - The total disputed amount is the sum of the open cases. A chargeback of either cycle adds exactly its amount, a representment takes out exactly its own, and nothing else moves money.
 - No case has more in dispute than was charged back, or less than nothing.
-- A record is a duplicate exactly when one like it is already in a case's history, and it then changes nothing. That "like it" means the same acquirer, reference, cycle and amount is only tested.
+- A record is a duplicate exactly when a case's history has one with the same acquirer, reference, cycle and amount. It then changes nothing, whatever its date and transaction.
 - A case moves forward one cycle at a time, a second chargeback only follows a representment that stands, and a fair next step is always accepted.
 - A representment on a case, unless it's a duplicate, is voided exactly when it's dated after the deadline.
-- The deadline is the set number of business days after the chargeback. Which days are weekends and holidays is only tested.
-- Adding a record takes nothing out of any history, and touches no other transaction's case.
+- The deadline is the set number of business days after the chargeback. Those are Monday to Friday, apart from the settings' holidays.
+- A record that's accepted or voided is kept in its case with exactly the acquirer, reference, amount and date that it came with. Nothing else in that case changes, and no other case does.
 
-It's also proved that `merge` saves the book only after its report has been written.
+**The files.** Cutting a file into lines, finding its header and reading one line's fields are only tested. For the lines after any header, these are proved:
+- A line that's a record by itself is read as that record, once, whatever the other lines hold.
+- Every other line is listed as unreadable, unless it's blank, begins with one of the `skip_prefixes`, or is part of a quoted row of several lines. Such a row is read or listed under its first line.
+- With a `line_length`, a fixed-width line is unreadable if it has more than blanks after that byte.
+- A last line with no line ending is never read as a record, unless the settings allow it. If it isn't blank, it's listed.
+
+**Saving.**
+- What's written for a book has exactly its cases and total, and a book that loads has exactly its file's. That a saved book is never refused is only tested.
+- Only `merge` changes a file. It takes the lock before it reads the book, and saves once, after its report has been written.
+- It only exits with 0 or 1 if the book was saved, and with 0 exactly when it has no rejected record or unreadable line to report.
 
 ## What's tested, or checked at run time
-- **Tested:** reading the settings and layouts, the report's contents, and saving and loading. The book is compared with a plain model on generated records.
+- **Tested:** reading the settings, handing each record to the book, and the report's contents. The book and the report are compared with a plain model on generated records, over several days.
+- **Tested on damaged files:** with stray quotes, changed bytes and damaged line endings on any lines, each record is read or its line is reported. Finding a damaged record inside a quoted cell or a header depends on what it looks like (NOTES.md), so a small piece of one can be missed. A fixed-width layout with no `line_length` only finds a whole one. A digit that has changed to another isn't noticed.
 - **Tested in simulation:** every record reaches the book once, in the same order whichever file is read fastest, and the total adds up after every step. Two runs at once lose nothing. A kill, a power cut or a failing disk leaves the old book or the new one.
-- **Checked on every load:** a book.json whose total is wrong, or whose cases break the rules above, is refused and left alone. Its deadlines aren't counted again.
+- **Checked on every load:** a book.json is refused and left alone if its total is wrong, two cases share a record, or a case has a cycle, a date or an amount that the rules above don't allow. Its deadlines aren't counted again.
 
 NOTES.md has the open questions about the spec, and the finer rules.
