@@ -48,7 +48,7 @@ The proofs are about calls that finish. That none panics is only tested.
 
 **The files.** Cutting a file into lines, finding its header and reading one line's fields are only tested. For the lines after any header, these are proved:
 - A line that's a record by itself is read as that record, once, whatever the other lines hold.
-- Every other line is listed as unreadable, unless it's blank, begins with one of the `skip_prefixes`, or is part of a quoted row of several lines. Such a row is read or listed under its first line.
+- No line is passed over. Each is read or listed as unreadable, unless it's blank, begins with one of the `skip_prefixes`, or is part of a quoted row of several lines. Such a row is read or listed under its first line.
 - With a `line_length`, a fixed-width line is unreadable if it has more than blanks after that byte.
 - A last line with no line ending is never read as a record, unless the settings allow it. If it isn't blank, it's listed.
 
