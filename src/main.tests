@@ -141,6 +141,24 @@ test "two stray quotes don't lose records without a word" with scenarios {
   })
 }
 
+test "a record that's quoted in a note doesn't close a case" with scenarios {
+  with_tool(() => {
+    write_file(
+      "northbank-3",
+      """
+        txn_id,arn,type,amount,date,note
+        T3,R3,CB1,5.00,2027-01-04,"We plan to send
+        T1,R1,REP,125.50,2027-01-05,Harbor Books
+        next week"
+
+        """,
+    )
+    run = run_command("merge book northbank-1 northbank-3")
+    expect run.exit_code == 1 and run.stdout.contains("New cycles: 0")
+    expect run_command("show book T1").stdout.starts_with("T1: 125.50 in dispute")
+  })
+}
+
 test "a file that can't be read stops the whole run" with scenarios {
   with_tool(() => {
     write_file("northbank-3", "txn_id,arn\n")
