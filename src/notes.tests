@@ -1,0 +1,51 @@
+// Writes valid delimited files whose notes hold any text, since merchants and cardholders write
+// them, and checks what becomes of each row.
+import csv
+import ./feeds { Feed, Row }
+import ./helpers { january, sender }
+import ./records { Entry, Record }
+
+table Piece      | text: Str {
+  word           | "refund"
+  comma          | ","
+  quote          | "\""
+  lf             | "\n"
+  crlf           | "\r\n"
+  code           | "REP"
+  amount         | "1.00"
+  date           | "2027-01-05"
+  record         | "T0,R0,REP,1.00,2027-01-05,"
+  record_on_line | "\nT0,R0,REP,1.00,2027-01-05,\n"
+}
+
+// Writes a chargeback for each note, and returns the file and the rows that are in it.
+fn write_rows(notes: [Text]) -> (Text, List<Row>) {
+  var file = "txn_id,arn,type,amount,date,note\n", rows = List<Row>()
+  var writer = csv.Writer.for_programs(',')
+  for at, note in notes {
+    entry = Entry { acquirer: "northbank", reference: "R{at}", cents: 1_00, date: january(4) }
+    record = Record { transaction: "T{at}", cycle: :chargeback, entry }
+    rows.push(Row { line: file.count("\n") + 1, record })
+
+    writer.write_row([record.transaction, entry.reference, "CB1", "1.00", "2027-01-04", note])
+    file.add(writer.take_text())
+  }
+
+  (file, rows)
+}
+
+test "whatever the notes say, only what was sent is read, and the rest is reported" (
+  notes: List<List<Piece>>,
+) {
+  (file, sent) = write_rows(notes.map(pieces => pieces.map(piece => piece.text).join("")))
+  feed = feeds.parse(file, sender("northbank-"))
+  for row in feed.rows { expect sent.has(row) }
+
+  for at, row in sent {
+    is_reported = feed.bad_lines.any(bad => bad.line == row.line)
+    expect feed.rows.has(row) != is_reported
+
+    // One row's note never costs another row.
+    if notes[at].all(piece => piece is :word | :quote | :lf | :crlf) { expect not is_reported }
+  }
+}
