@@ -6,7 +6,7 @@
 3. **"Arrives after" or "dated after" the deadline?** The spec says both. Here only the representment's own date counts, so merging a file late never voids anything.
 4. **Whose reference is it?** Here a reference belongs to its acquirer, so two acquirers that happen to use the same one don't lose a chargeback. Within one acquirer, the spec is taken at its word: the same reference, cycle and amount is a duplicate even if it names another transaction.
 5. **May an answer be for more than it answers?** Here it may not, though a change in an exchange rate could cause that. All amounts are taken to be in one currency.
-6. **Is it a note, or records between two stray quotes?** In a delimited file, the two can be the same bytes. Here a line that's a whole record is always taken as one, so a record that's quoted in a note, on a line of its own, is merged. The lines around it are then reported as unreadable.
+6. **Is it a note, or records between two stray quotes?** In a delimited file, the two can be the same bytes. Here neither is guessed, since a wrong record can't be taken out of the book. Every line of such a row is reported, and none is merged until someone mends the file. That holds up sound records between the two quotes, and a real record whose note looks like one. If an acquirer never sends a line break in a cell, its lines could safely be read one by one.
 
 ## Rules that must always hold
 1. A re-sent record is never counted twice: one with the same acquirer reference, cycle and amount as one in the book changes nothing.
@@ -15,7 +15,8 @@
 4. The total disputed amount is the sum of the open cases, to the cent.
 5. No case has more in dispute than was charged back, or less than nothing.
 6. No record is lost: each is in the report, and nothing leaves a case's history.
-7. The same files, in the same order, give the same book, whichever is read fastest, and a run that fails leaves the book whole.
+7. Only what an acquirer sent as a record is merged, and never the text of a note in a valid row.
+8. The same files, in the same order, give the same book, whichever is read fastest, and a run that fails leaves the book whole.
 
 ## Other rules
 - Business days are Monday to Friday, apart from holidays. The chargeback's own day isn't counted, and a representment on the deadline itself is in time.
@@ -27,8 +28,8 @@
 - A case's later records may come from any acquirer, with any reference.
 - Transactions and references are printable ASCII, and are compared exactly, after spaces around them are dropped.
 - An amount is above zero, with no sign or thousands separator. A decimal one has exactly two places.
-- A bad line costs only itself. But a file that's missing, has a wrong header or matches no acquirer stops the run, and nothing is merged.
-- A quoted cell may have line breaks. But if a cell looks like a record, or two of its row's lines do, those lines are read one by one, and any with that cell or a stray quote is unreadable. A header is wrong if it looks like a record, or has a date for a name.
+- A bad line costs only itself, unless its quote makes a valid row with later lines. But a file that's missing, has a wrong header or matches no acquirer stops the run, and nothing is merged.
+- A quoted cell may have line breaks. But every line of a row is unreadable if one of them is a record by itself, or if a cell or two of the lines look like one. A header is wrong if it looks like a record, or has a date for a name.
 - Text looks like a record if it has at least two separators, and three of these: a line break, as many separators as a row, a cycle's code, an amount and a date.
 - A fixed-width line is unreadable if it has more than blanks after `line_length`, or is a header or a trailer with a whole record in it. So is one in which a whole record starts partway along, unless it's exactly `line_length` long.
 - Records that have run together are reported as one line, and none of them is merged.

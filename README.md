@@ -47,7 +47,8 @@ The proofs are about calls that finish. That none panics is only tested.
 - A record that's accepted or voided is kept in its case with exactly the acquirer, reference, amount and date that it came with. Nothing else in that case changes, and no other case does.
 
 **The files.** Cutting a file into lines, finding its header and reading one line's fields are only tested. For the lines after any header, these are proved:
-- A line that's a record by itself is read as that record, once, whatever the other lines hold.
+- A line that's a record by itself is read as that record, once. But if it's inside a quoted cell of a valid row, it's listed as unreadable instead.
+- A valid quoted row is never cut up, and a record only comes from the start of a row. So the text of a note isn't merged.
 - No line is passed over. Each is read or listed as unreadable, unless it's blank, begins with one of the `skip_prefixes`, or is part of a quoted row of several lines. Such a row is read or listed under its first line.
 - With a `line_length`, a fixed-width line is unreadable if it has more than blanks after that byte.
 - A last line with no line ending is never read as a record, unless the settings allow it. If it isn't blank, it's listed.
@@ -59,6 +60,7 @@ The proofs are about calls that finish. That none panics is only tested.
 
 ## What's tested, or checked at run time
 - **Tested:** reading the settings, handing each record to the book, and the report's contents. The book and the report are compared with a plain model on generated records, over several days.
+- **Tested on generated notes:** in a valid file, each row is read exactly as it was sent, or is reported.
 - **Tested on damaged files:** with stray quotes, changed bytes and damaged line endings on any lines, each record is read or its line is reported. Finding a damaged record inside a quoted cell or a header depends on what it looks like (NOTES.md), so a small piece of one can be missed. A fixed-width layout with no `line_length` only finds a whole one. A digit that has changed to another isn't noticed.
 - **Tested in simulation:** every record reaches the book once, in the same order whichever file is read fastest, and the total adds up after every step. Two runs at once lose nothing. A kill, a power cut or a failing disk leaves the old book or the new one.
 - **Checked on every load:** a book.json is refused and left alone if its total is wrong, two cases share a record, or a case has a cycle, a date or an amount that the rules above don't allow. Its deadlines aren't counted again.

@@ -1,5 +1,6 @@
 // Writes files in each of the example's layouts, damages any of their lines and line endings, and
 // checks what becomes of each record.
+import csv
 import time { Date }
 import ./delimited { BadHeader }
 import ./feeds { Feed, Row }
@@ -78,6 +79,21 @@ fn Line.bytes(self, bank: Bank, number: Int) -> List<u8> {
 
 fn current_line(file: [u8]) -> Int { file.count(byte => byte == '\n') + 1 }
 
+// Whether the quotes on either side of a line make it part of one valid row, as in a note.
+fn is_quoted_in_row(file: [u8], line: Int, bank: Bank) -> Bool {
+  if bank is :pacific { return false }
+
+  text = file.utf8_lossy()
+  lines = text.lines()
+  opens = lines[..line - 1].find_last_where(one => one.count(`"`) % 2 == 1) else return false
+  between = lines[line - 1..].find_where(one => one.count(`"`) % 2 == 1) else return false
+  rows = csv.rows(lines[opens..line + between].join("\n"), bank.separator[0]) catch _ {
+    return false
+  }
+
+  rows is [cells] and cells.size == bank.header.count(bank.separator) + 1
+}
+
 // Where a record was written, and whether line endings set it apart from its neighbors.
 data Written { row: Row, last_line: Int, is_apart: Bool, has_flaw: Bool }
 
@@ -109,13 +125,17 @@ fn expect_nothing_is_lost(bank: Bank, header_ending: Ending, lines: [Line]) {
 
   // A damaged header may have the wrong number of columns, and then every line is reported.
   are_columns_known = header_ending.is_sound or bank is :pacific
-  for one in written { expect_accounted_for(one, feed, are_columns_known) }
+  for one in written {
+    is_held = not feed.rows.has(one.row) and is_quoted_in_row(file, one.row.line, bank)
+    expect_accounted_for(one, feed, are_columns_known and not is_held)
+  }
+
   if header_ending.is_sound and written.all(one => one.is_apart and not one.has_flaw) {
     expect feed == Feed { rows: written.map(one => one.row) }
   }
 }
 
-fn expect_accounted_for(one: Written, feed: Feed, are_columns_known: Bool) {
+fn expect_accounted_for(one: Written, feed: Feed, is_unambiguous: Bool) {
   is_reported = feed.bad_lines.any(bad => one.row.line <= bad.line <= one.last_line)
   if one.has_flaw {
     // A changed digit can't be noticed, but one flaw leaves the transaction or the reference whole.
@@ -126,7 +146,7 @@ fn expect_accounted_for(one: Written, feed: Feed, are_columns_known: Bool) {
           and (row.record.transaction.ends_with(sent.transaction)
             or row.record.entry.reference == sent.entry.reference)
       )
-  } else if one.is_apart and are_columns_known {
+  } else if one.is_apart and is_unambiguous {
     expect feed.rows.has(one.row) and not is_reported
   } else {
     expect feed.rows.has(one.row) or is_reported
@@ -138,7 +158,7 @@ test "a sound file reads back as it was written" (lines: List<Line>) {
   expect_nothing_is_lost(each(Bank.all), :lf, sound)
 }
 
-test "however many lines are damaged, each costs only itself" (lines: List<Line>) {
+test "damaged lines cost only themselves and the lines that they quote" (lines: List<Line>) {
   expect_nothing_is_lost(each(Bank.all), :lf, lines.map(line => Line { ..line, ending: :lf }))
 }
 

@@ -1,5 +1,6 @@
 // Reads the rows of a delimited file. A quoted cell may have line breaks, so two stray quotes can
-// make one valid cell of all the records between them. A cell that may hide one isn't accepted.
+// make one valid cell of all the records between them. A note that quotes a record is the same
+// bytes, so such a row is trusted neither as one record nor as several.
 import csv
 import ./fields
 import ./readings { Reading }
@@ -38,28 +39,49 @@ pub fn read_header(lines: [[u8]], layout: Delimited, acquirer: Acquirer) -> (Hea
   (Header { separator: layout.separator, width: names.size, positions }, size)
 }
 
-// Returns the number of lines in the row that these begin with. If they don't make one sound row,
-// the first stands alone, and so a stray quote costs only its own line.
-pub fn Header.row_size(self, lines: [[u8]], acquirer: Acquirer) -> Size {
+// Whether the first line leaves a quote open, and it stays open until the last of this many.
+spec fn is_one_quoted_run(lines: [[u8]], count: Int) -> Bool {
+  count <= lines.size and every at in 0..count {
+    (lines[at].count(byte => byte == '"') % 2 == 1) == (at == 0 or at == count - 1)
+  }
+}
+
+// Returns the number of lines in the row that these begin with. If they don't make one row as wide
+// as the header, the first stands alone, and so a stray quote costs only its own line.
+pub fn Header.row_size(self, lines: [[u8]]) -> Size {
   require not lines.is_empty()
   claim 1 <= result <= lines.size
 
-  // A row only goes on while a quote is open, and never takes in a line that's a record by itself.
-  claim if result > 1 {
-    every at in 0..result {
-      (lines[at].count(byte => byte == '"') % 2 == 1) == (at == 0 or at == result - 1)
-        and @read_row(lines[at], acquirer) is not :record(_)
+  // A row only goes on while a quote is open, and a valid one is never cut up, whatever it holds.
+  claim if result > 1 { is_one_quoted_run(lines, result) }
+  claim every count in 2..lines.size + 1 {
+    if is_one_quoted_run(lines, count)
+        and split_cells(lines[..count].join("\n"), @separator) returns row
+        and row.size == @width {
+      result == count
     }
   }
 
   size = lines_to_close_quotes(lines)
-  if size == 1 or lines[..size].any(line => @read_row(line, acquirer) is :record(_)) { return 1 }
+  if size == 1 { return 1 }
 
-  unquoted = lines[..size].map(line => line.utf8_lossy().replace(`"`, ""))
-  if unquoted.count(line => looks_like_record(line, @separator, @width, acquirer)) > 1 { return 1 }
+  cells = split_cells(lines[..size].join("\n"), @separator) catch _ { return 1 }
+  if cells.size == @width { size } else { 1 }
+}
 
-  _ = @cells_of(lines[..size].join("\n"), acquirer) catch _ { return 1 }
-  size
+// Whether the lines of one row could just as well be several records between two stray quotes.
+pub fn Header.may_hide_record(self, lines: [[u8]], acquirer: Acquirer) -> Bool {
+  claim result or every line in lines { @read_row(line, acquirer) is not :record(_) }
+
+  if lines.any(line => @read_row(line, acquirer) is :record(_)) { return true }
+
+  unquoted = lines.map(line => line.utf8_lossy().replace(`"`, ""))
+  if unquoted.count(line => looks_like_record(line, @separator, @width, acquirer)) > 1 {
+    return true
+  }
+
+  _ = @cells_of(lines.join("\n"), acquirer) catch _ { return true }
+  false
 }
 
 pub fn Header.read_row(self, row: [u8], acquirer: Acquirer) -> Reading {

@@ -15,8 +15,12 @@ spec fn Feed.has_record(self, line: Int, record: Record) -> Bool {
   any row in @rows { row.line == line and row.record == record }
 }
 
+spec fn Feed.lists(self, line: Int) -> Bool {
+  any bad in @bad_lines { bad.line == line }
+}
+
 spec fn Feed.mentions(self, line: Int) -> Bool {
-  (any row in @rows { row.line == line }) or any bad in @bad_lines { bad.line == line }
+  (any row in @rows { row.line == line }) or @lists(line)
 }
 
 // Whether each row comes from a different one of this many lines.
@@ -79,39 +83,80 @@ fn parse_delimited(lines: [[u8]], layout: Delimited, acquirer: Acquirer) -> Feed
   parse_rows(lines, header_at + header_size, header, acquirer)
 }
 
+// Whether a row begins at line `at`, when the rows are read in turn from line `first`.
+spec fn begins_row(lines: [[u8]], first: Size, at: Int, header: Header) -> Bool {
+  decreases max(lines.size - first, 0)
+
+  if first >= lines.size { return false }
+  if at == first { return true }
+  known_row_size(header, lines[first..]) is some(size)
+    and begins_row(lines, first + size, at, header)
+}
+
+// Whether line `at` is part of a row of several lines.
+spec fn is_in_long_row(lines: [[u8]], first: Size, at: Int, header: Header) -> Bool {
+  any start in first..min(at + 1, lines.size) {
+    known_row_size(header, lines[start..]) is some(size) and size > 1 and at < start + size
+  }
+}
+
+// To a proof, this is none if the call doesn't return.
+fn known_row_size(header: Header, lines: [[u8]]) -> Size? { header.row_size(lines) }
+
 // Reads the lines from `first` on, which are those after the header.
 fn parse_rows(lines: [[u8]], first: Size, header: Header, acquirer: Acquirer) -> Feed {
   claim result.reads_lines_once(lines.size)
 
-  // A line that's a record by itself is read as that record, whatever the other lines hold.
+  // A record only comes from the start of a row, and so never from the text of a note.
+  claim every row in result.rows { begins_row(lines, first, row.line - 1, header) }
+
+  // A line that's a record by itself is read as that record. If it's part of a row of several
+  // lines, it's listed instead.
   claim every at in first..lines.size {
-    if header.read_row(lines[at], acquirer) is :record(record) { result.has_record(at + 1, record) }
+    if header.read_row(lines[at], acquirer) is :record(record) {
+      result.has_record(at + 1, record)
+        or (result.lists(at + 1) and is_in_long_row(lines, first, at, header))
+    }
   }
 
   // No line is passed over, unless it's blank or continues a row that began on an earlier one.
   claim every at in first..lines.size {
     delimited.is_blank(lines[at]) or result.mentions(at + 1) or any start in first..at {
-      result.mentions(start + 1) and at < start + header.row_size(lines[start..], acquirer)
+      result.mentions(start + 1) and at < start + header.row_size(lines[start..])
     }
   }
 
   var feed = Feed {}, at = first
   while at < lines.size {
     invariant feed.reads_lines_once(min(at, lines.size))
+    invariant every row in feed.rows { begins_row(lines, first, row.line - 1, header) }
+    invariant every later: Int {
+      if begins_row(lines, at, later, header) { begins_row(lines, first, later, header) }
+    }
+
     invariant every done in first..min(at, lines.size) {
       delimited.is_blank(lines[done]) or feed.mentions(done + 1) or any start in first..done {
-        feed.mentions(start + 1) and done < start + header.row_size(lines[start..], acquirer)
+        feed.mentions(start + 1) and done < start + header.row_size(lines[start..])
       }
     }
 
-    size = header.row_size(lines[at..], acquirer)
-    reading = if size == 1 {
-      header.read_row(lines[at], acquirer)
-    } else {
-      header.read_row(lines[at..at + size].join("\n"), acquirer)
+    invariant every done in first..min(at, lines.size) {
+      if header.read_row(lines[done], acquirer) is :record(record) {
+        feed.has_record(done + 1, record)
+          or (feed.lists(done + 1) and is_in_long_row(lines, first, done, header))
+      }
     }
 
-    feed.add(at + 1, reading)
+    size = header.row_size(lines[at..])
+    row_lines = lines[at..at + size]
+    if size == 1 {
+      feed.add(at + 1, header.read_row(lines[at], acquirer))
+    } else if header.may_hide_record(row_lines, acquirer) {
+      feed.hold_back(at + 1, at + size)
+    } else {
+      feed.add(at + 1, header.read_row(row_lines.join("\n"), acquirer))
+    }
+
     at += size
   }
 
@@ -123,5 +168,22 @@ fn Feed.add(edit self, line: Int, take reading: Reading) {
     :record(record) => @rows.push(Row { line, record })
     :unreadable(reason) => @bad_lines.push(BadLine { line, reason })
     :skipped => {}
+  }
+}
+
+// Lists every line of a row that may have a record in it.
+fn Feed.hold_back(edit self, first: Int, last: Int) {
+  claim @rows == old @rows
+  claim every line: Int {
+    @lists(line) == ((old self).lists(line) or first <= line <= last)
+  }
+
+  reason = "a quoted cell in lines {first} to {last} seems to have a record in it"
+  for held in first..last + 1 {
+    invariant every line: Int {
+      @lists(line) == ((old self).lists(line) or first <= line < held)
+    }
+
+    @bad_lines.push(BadLine { line: held, reason })
   }
 }

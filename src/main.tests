@@ -125,19 +125,23 @@ test "two stray quotes don't lose records without a word" with scenarios {
         """,
     )
     report = """
-      New cases: 1
-        T4  chargeback  2027-01-04  40.00  northbank  R4  northbank-3:3
+      New cases: 0
       New cycles: 0
       Duplicates: 0
       Voided: 0
       Rejected: 0
-      Unreadable lines: 2
-        northbank-3:2  a quote isn't closed
-        northbank-3:4  an unquoted cell contains a quote
-      Book: 1 case, 1 open, 40.00 in dispute
+      Unreadable lines: 3
+        northbank-3:2  a quoted cell in lines 2 to 4 seems to have a record in it
+        northbank-3:3  a quoted cell in lines 2 to 4 seems to have a record in it
+        northbank-3:4  a quoted cell in lines 2 to 4 seems to have a record in it
+      Book: 0 cases, 0 open, 0.00 in dispute
 
       """
     expect run_command("merge book northbank-3") == CommandResult { exit_code: 1, stdout: report }
+
+    // Once the quotes are taken out, all three are merged.
+    write_file("northbank-3", (read_file("northbank-3") else panic("it's there")).replace(`"`, ""))
+    expect run_command("merge book northbank-3").stdout.ends_with("3 open, 120.00 in dispute\n")
   })
 }
 

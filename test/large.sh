@@ -47,8 +47,16 @@ code=0
 test "$code" = 1
 grep -qx 'Unreadable lines: 100000' report
 
-# Two stray quotes, as far apart as they can be, cost only their own lines.
+# Two stray quotes, as far apart as they can be, make one cell. Each of its lines is reported.
 northbank CB1 04 04 | sed '2s/,2027/,"2027/; $s/$/"/' > northbank-5
+code=0
+"$PROGRAM" merge book northbank-5 > report || code=$?
+test "$code" = 1
+grep -qx 'Duplicates: 0' report
+grep -qx 'Unreadable lines: 100000' report
+
+# In different columns they make no valid row, and cost only their own lines.
+northbank CB1 04 04 | sed '2s/,CB1/,"CB1/; $s/$/"/' > northbank-5
 code=0
 "$PROGRAM" merge book northbank-5 > report || code=$?
 test "$code" = 1
