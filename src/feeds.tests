@@ -112,6 +112,14 @@ test "an address or a note isn't taken for a record" {
   expect northbank("{good_line.trim()}\"{note}\"\n") == Feed { rows: [good_row(2, "northbank")] }
 }
 
+test "a postal code isn't taken for an amount in cents" {
+  var acquirer = sender("northbank-")
+  acquirer.amounts = :cents
+  address = "Harbor Books, Inc.\n1 Main St, Suite 4,\nSpringfield, IL, 62701, USA"
+  expect parse("{header}T1,R1,CB1,12550,2027-01-04,\"{address}\"\n", acquirer)
+    == Feed { rows: [good_row(2, "northbank")] }
+}
+
 test "any column may have line breaks, and so may its name" {
   file = "\n\"first\nnote\",{header}\"a\nb\",{good_line.trim()}\"c\nd\"\n,{good_line}"
   expect parse(file, sender("northbank-"))
