@@ -2,6 +2,7 @@
 // them, and checks what becomes of each row.
 import csv
 import ./feeds { Feed, Row }
+import ./fields { AmountFormat }
 import ./helpers { january, sender }
 import ./records { Entry, Record }
 
@@ -19,15 +20,15 @@ table Piece      | text: Str {
 }
 
 // Writes a chargeback for each note, and returns the file and the rows that are in it.
-fn write_rows(notes: [Text]) -> (Text, List<Row>) {
+fn write_rows(notes: [Text], amounts: AmountFormat) -> (Text, List<Row>) {
   var file = "txn_id,arn,type,amount,date,note\n", rows = List<Row>()
   var writer = csv.Writer.for_programs(',')
   for at, note in notes {
-    entry = Entry { acquirer: "northbank", reference: "R{at}", cents: 1_00, date: january(4) }
+    entry = Entry { acquirer: "northbank", reference: "R{at}", cents: 1234_50, date: january(4) }
     record = Record { transaction: "T{at}", cycle: :chargeback, entry }
     rows.push(Row { line: file.count("\n") + 1, record })
 
-    writer.write_row([record.transaction, entry.reference, "CB1", "1.00", "2027-01-04", note])
+    writer.write_row(["T{at}", "R{at}", "CB1", amounts.example, "2027-01-04", note])
     file.add(writer.take_text())
   }
 
@@ -37,7 +38,7 @@ fn write_rows(notes: [Text]) -> (Text, List<Row>) {
 test "whatever the notes say, only what was sent is read, and the rest is reported" (
   notes: List<List<Piece>>,
 ) {
-  (file, sent) = write_rows(notes.map(pieces => pieces.map(piece => piece.text).join("")))
+  (file, sent) = write_rows(notes.map(pieces => pieces.map(piece => piece.text).join("")), :point)
   feed = feeds.parse(file, sender("northbank-"))
   for row in feed.rows { expect sent.has(row) }
 
@@ -48,4 +49,23 @@ test "whatever the notes say, only what was sent is read, and the rest is report
     // One row's note never costs another row.
     if notes[at].all(piece => piece is :word | :quote | :lf | :crlf) { expect not is_reported }
   }
+}
+
+table Place   | text: Str {
+  name        | "Harbor Books"
+  street      | " 1 Main St"
+  house       | "12"
+  postal_code | " 62701"
+  blank       | ""
+}
+
+// A line with more parts than this is as wide as a row.
+type AddressLine = List<Place> where it.size <= 5
+
+test "an address never costs its record, however amounts are written" (address: List<AddressLine>) {
+  var acquirer = sender("northbank-")
+  acquirer.amounts = each(AmountFormat.all)
+  note = address.map(line => line.map(place => place.text).join(",")).join("\n")
+  (file, sent) = write_rows([note], acquirer.amounts)
+  expect feeds.parse(file, acquirer) == Feed { rows: sent }
 }
