@@ -60,7 +60,7 @@ The proofs are about calls that finish. That none panics is only tested.
 
 ## What's tested, or checked at run time
 - **Tested:** reading the settings, handing each record to the book, and the report's contents. The book and the report are compared with a plain model on generated records, over several days.
-- **Tested on generated notes:** in a valid file, each row is read exactly as it was sent, or is reported.
+- **Tested on generated notes:** in a valid file, each row is read exactly as it was sent, or is reported. An ordinary address doesn't hold a row up.
 - **Tested on damaged files:** with stray quotes, changed bytes and damaged line endings on any lines, each record is read or its line is reported. Finding a damaged record inside a quoted cell or a header depends on what it looks like (NOTES.md), so a small piece of one can be missed. A fixed-width layout with no `line_length` only finds a whole one. A digit that has changed to another isn't noticed.
 - **Tested in simulation:** every record reaches the book once, in the same order whichever file is read fastest, and the total adds up after every step. Two runs at once lose nothing. A kill, a power cut or a failing disk leaves the old book or the new one.
 - **Checked on every load:** a book.json is refused and left alone if its total is wrong, two cases share a record, or a case has a cycle, a date or an amount that the rules above don't allow. Its deadlines aren't counted again.

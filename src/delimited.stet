@@ -130,14 +130,18 @@ fn looks_like_record(text: Str, separator: Separator, width: Size, acquirer: Acq
 
   parts = text.lines().flat_map(line => line.split_text(separator).map(part => part.trim()))
   has_line_break = text.has('\n')
-  signs = [
-    has_line_break,
-    separators >= width - 1,
-    parts.any(part => acquirer.cycles.has(part)),
-    parts.any(part => is_date(part, acquirer) or (not has_line_break and has_date(part, acquirer))),
-    parts.any(part => is_amount(part, acquirer)),
-  ]
+  is_coded = parts.any(part => acquirer.cycles.has(part))
+  is_dated =
+    parts.any(part => is_date(part, acquirer) or (not has_line_break and has_date(part, acquirer)))
 
+  // In cents, a postal code passes for an amount, so a number needs more than an address has.
+  counts_amounts = acquirer.amounts is not :cents
+    or is_coded
+    or is_dated
+    or text.lines().any(line => line.count(separator) >= width - 1)
+  has_amount = counts_amounts and parts.any(part => is_amount(part, acquirer))
+
+  signs = [has_line_break, separators >= width - 1, is_coded, is_dated, has_amount]
   signs.count(is_there => is_there) >= 3
 }
 

@@ -120,6 +120,13 @@ test "a postal code isn't taken for an amount in cents" {
     == Feed { rows: [good_row(2, "northbank")] }
 }
 
+test "in cents too, stray quotes don't swallow a line that has only its amount left" {
+  var acquirer = sender("northbank-")
+  acquirer.amounts = :cents
+  feed = parse("{header}T1,R1,CB1,100,2027-01-04,\"Joes\nT2,R2,??,200,??,Subs 12\"\n", acquirer)
+  expect feed.rows.is_empty() and feed.bad_line_numbers() == [2, 3]
+}
+
 test "any column may have line breaks, and so may its name" {
   file = "\n\"first\nnote\",{header}\"a\nb\",{good_line.trim()}\"c\nd\"\n,{good_line}"
   expect parse(file, sender("northbank-"))
