@@ -1,4 +1,5 @@
 import ./helpers { sender }
+import ./settings_file { Span }
 
 const first = "450T1        R1        20270104000000012550"
 const second = "450T2        R2        20270105000000006000"
@@ -45,4 +46,16 @@ test "padding, unused columns and long headers are fine" {
 
 test "a line of the set length is one record, whatever its unused columns hold" {
   expect read_pacific("{first}{second}", 86) == read_pacific(first, 43)
+}
+
+// A merchant's name of ten columns comes before the amount, and five blanks come after it.
+fn read_with_name(name: Str, amount: Str, line_length: Int?) -> Reading {
+  acquirer = sender("PAC")
+  :fixed_width(layout) = acquirer.layout else panic("pacific's files are fixed width")
+  columns = Fields { ..layout.columns, amount: Span { from: 42, to: 53 } }
+  read_line("{first[..31]}{name}{amount}     ", FixedWidth { columns, line_length }, acquirer)
+}
+
+test "a name that was padded by characters doesn't cost the amount its last digit" {
+  expect read_with_name("Café      ", "000000012550", each(none, 58)) is :unreadable(_)
 }
