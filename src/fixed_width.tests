@@ -59,3 +59,33 @@ fn read_with_name(name: Str, amount: Str, line_length: Int?) -> Reading {
 test "a name that was padded by characters doesn't cost the amount its last digit" {
   expect read_with_name("Café      ", "000000012550", each(none, 58)) is :unreadable(_)
 }
+
+table Letter  | text: Str {
+  one_byte    | "a"
+  two_bytes   | "é"
+  three_bytes | "€"
+  four_bytes  | "𠮷"
+}
+
+type Name = List<Letter> where it.size <= 10
+type TwelveDigits = Int where 1 <= it <= 999_999_999_999
+
+test "however a name is padded, the amount is read as it was sent or not at all" (
+  letters: Name,
+  cents: TwelveDigits,
+) {
+  name = letters.map(letter => letter.text).join("")
+  is_by_bytes = each(false, true)
+  field = if is_by_bytes {
+    name.first_bytes(10) + " ".repeat(10 - name.first_bytes(10).size)
+  } else {
+    name + " ".repeat(10 - letters.size)
+  }
+
+  line_length: Int? = each(none, 58)
+  match read_with_name(field, cents.zero_pad(12), line_length) {
+    :record(record) => expect record.entry.cents == cents
+    :unreadable(_) => expect not field.is_ascii() and (line_length is none or not is_by_bytes)
+    :skipped => expect false
+  }
+}
