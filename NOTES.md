@@ -32,6 +32,7 @@
 - A quoted cell may have line breaks. But every line of a row is unreadable if one of them is a record by itself, or if a cell or two of the lines look like one. A header is wrong if it looks like a record, or has a date for a name.
 - Text looks like a record if it has at least two separators, and three of these: a line break, as many separators as a row, a cycle's code, an amount and a date. In cents, a number only counts as an amount along with a code, a date or a line that's as wide as a row.
 - A fixed-width line is unreadable if it has more than blanks after `line_length`, or is a header or a trailer with a whole record in it. So is one in which a whole record starts partway along, unless it's exactly `line_length` long.
+- Fixed-width columns are counted in bytes. A line is unreadable if counting them in UTF-8 characters gives another record, unless it's exactly `line_length` long.
 - Records that have run together are reported as one line, and none of them is merged.
 - An empty file is a day with no records. A trailer's counts aren't checked.
 - A merge waits for any other merge on the same folder.

@@ -2,6 +2,7 @@
 // so a missing line ending could hide a record there. A line that may hide one is unreadable.
 import ./fields
 import ./readings { Reading }
+import ./records { Record }
 import ./settings_file { Acquirer, Fields, FixedWidth, last_byte }
 
 data TooShort {}
@@ -33,11 +34,27 @@ pub fn read_line(whole_line: [u8], layout: FixedWidth, acquirer: Acquirer) -> Re
   }
 
   // A line of the right length is trusted, since its unused columns could pass for a record.
-  if layout.line_length != line.size and has_record(line[1..], layout, acquirer) {
+  reading = read_columns(line, layout, acquirer)
+  if layout.line_length == line.size { return reading }
+
+  if has_record(line[1..], layout, acquirer) {
     return :unreadable("a record starts partway along it, so a line ending may be missing")
   }
 
-  read_columns(line, layout, acquirer)
+  if record_by_characters(line, layout, acquirer) is some(other) and reading != :record(other) {
+    return :unreadable("its columns seem to be counted in characters, and not in bytes")
+  }
+
+  reading
+}
+
+// If a line was padded by characters, each accent in it has pushed the later columns along.
+fn record_by_characters(line: [u8], layout: FixedWidth, acquirer: Acquirer) -> Record? {
+  if line.is_ascii() { return none }
+
+  text = try line.utf8()
+  one_byte_each = text.char_list().map(char => u8(min(Int(char), 0xff)))
+  if read_columns(one_byte_each, layout, acquirer) is :record(record) { record } else { none }
 }
 
 // Whether a whole record starts anywhere in these bytes.
