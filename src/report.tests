@@ -37,3 +37,21 @@ test "the report lists every line under what became of it" {
 
     """
 }
+
+// Gives the report of one new case for each of these references.
+fn report_of(references: [Id]) -> Text {
+  var book = Book(), decisions = List<Decision>()
+  for at, reference in references {
+    sent = record("T{at}", :chargeback, reference, at + 1, 4)
+    outcome = book.add(sent, Calendar(5, []))
+    decisions.push(Decision { file: 0, row: Row { line: at + 1, record: sent }, outcome })
+  }
+
+  of_merge(Merged { decisions, bad_lines: [[]] }, ["a"], book)
+}
+
+test "one very long reference doesn't widen every row" {
+  var references = List<Id>.filled(100, "R1")
+  references.push("R".repeat(10_000))
+  expect report_of(references).size < 20_000
+}
