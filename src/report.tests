@@ -55,3 +55,14 @@ test "one very long reference doesn't widen every row" {
   references.push("R".repeat(10_000))
   expect report_of(references).size < 20_000
 }
+
+type Hundreds = Int where 0 <= it <= 100
+
+test "a row's size depends on its own cells, and not on the others'" (lengths: List<Hundreds>) {
+  references: List<Id> = lengths.map(hundreds => "R" + "x".repeat(100 * hundreds))
+  rows = report_of(references).lines().filter(line => line.starts_with(" "))
+  expect rows.size == references.size
+  for at, row in rows {
+    expect row.words().has(references[at]) and row.size <= references[at].size + 300
+  }
+}
