@@ -93,8 +93,16 @@ fn entry_cells(cycle: Cycle, entry: Entry) -> List<Text> {
   [cycle.title, "{entry.date}", format_cents(entry.cents), entry.acquirer, entry.reference]
 }
 
+const length_band = 200  // In bytes. The rows of any ordinary table are all in the first band.
+
+// Only rows of a like length are lined up together, so that one huge cell doesn't widen them all.
 fn indented_table(rows: [List<Text>], alignments: [unicode.Align]) -> Text {
-  unicode.format_table(rows, alignments).lines().map(line => "  {line}\n").join("")
+  var output = ""
+  for run in rows.chunks_by(row => (row.map(cell => cell.size).max() else 0) / length_band) {
+    for line in unicode.format_table(run, alignments).lines() { output.add("  {line}\n") }
+  }
+
+  output
 }
 
 pub fn summary(book: Book) -> Text {
