@@ -50,6 +50,7 @@ The proofs are about calls that finish. That none panics is only tested.
 - A line that's a record by itself is read as that record, once. But if it's inside a quoted cell of a valid row, it's listed as unreadable instead.
 - A valid quoted row is never cut up, and a record only comes from the start of a row. So the text of a note isn't merged.
 - No line is passed over. Each is read or listed as unreadable, unless it's blank, begins with one of the `skip_prefixes`, or is part of a quoted row of several lines. Such a row is read or listed under its first line.
+- Every record from a fixed-width file is what its own line says.
 - With a `line_length`, a fixed-width line is unreadable if it has more than blanks after that byte.
 - A last line with no line ending is never read as a record, unless the settings allow it. If it isn't blank, it's listed.
 

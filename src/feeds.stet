@@ -64,6 +64,11 @@ fn parse_fixed_width(lines: [[u8]], layout: FixedWidth, acquirer: Acquirer) -> F
     }
   }
 
+  // Every record is what its own line says.
+  claim every row in result.rows {
+    fixed_width.read_line(lines[row.line - 1], layout, acquirer) == :record(row.record)
+  }
+
   // No line is passed over, unless it's blank or begins like a header or a trailer.
   claim every at, line in lines {
     result.mentions(at + 1) or fixed_width.may_skip(line, layout)

@@ -54,8 +54,9 @@ fn read_feed(file: cli.File, settings: Settings) -> feeds.Feed {
 }
 
 fn needs_attention(merged: Merged) -> Bool {
-  claim result or every decision in merged.decisions { decision.outcome is not :rejected(_) }
-  claim result or every lines in merged.bad_lines { lines.size == 0 }
+  claim result
+    == ((any decision in merged.decisions { decision.outcome is :rejected(_) })
+      or any lines in merged.bad_lines { lines.size > 0 })
 
   merged.decisions.any(decision => decision.outcome is :rejected(_))
     or merged.bad_lines.any(lines => not lines.is_empty())
