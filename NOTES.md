@@ -2,11 +2,14 @@
 
 ## Open questions about the spec
 1. **When is a case open?** The spec has no record that settles a case. Here a chargeback puts its amount in dispute, a representment takes its own amount out, and a second chargeback puts its own back. A case is open while any of it is in dispute, so one that nobody answers stays open.
-2. **How long is the deadline?** The spec gives no number of days and no holidays, so the team has to set both.
-3. **"Arrives after" or "dated after" the deadline?** The spec says both. Here only the representment's own date counts, so merging a file late never voids anything.
+2. **How long is the deadline?** The spec gives no number of days and no holidays, so the team has to set both. Nothing warns when the holidays run out, and a missing one makes deadlines a day early, for good. An answer on the true last day is then voided.
+3. **"Arrives after" or "dated after" the deadline?** The spec says both. Here only the representment's own date counts, so merging a file late never voids anything. But if a copy that was re-sent with a late date is merged in an earlier run than its original, the copy is voided and the original is a duplicate.
 4. **Whose reference is it?** Here a reference belongs to its acquirer, so two acquirers that happen to use the same one don't lose a chargeback. Within one acquirer, the spec is taken at its word: the same reference, cycle and amount is a duplicate even if it names another transaction.
 5. **May an answer be for more than it answers?** Here it may not, though a change in an exchange rate could cause that. All amounts are taken to be in one currency.
 6. **Is it a note, or records between two stray quotes?** In a delimited file, the two can be the same bytes. Here neither is guessed, since a wrong record can't be taken out of the book. Every line of such a row is reported, and none is merged until someone mends the file. That holds up sound records between the two quotes, and a real record whose note looks like one. If an acquirer never sends a line break in a cell, its lines could safely be read one by one.
+7. **Must a file have its trailer, with the right count?** The spec gives no layouts, so here neither is checked. A file that's cut off at the end of a line, lacks a line or is empty merges with exit code 0. With `omits_last_line_ending`, so does one that's cut off in its last amount, if that's in cents. A setting for each acquirer's trailer would catch these.
+8. **Does every fixed-width acquirer pad its lines in full?** Here shorter lines are accepted too, and then `line_length` can't do its job. Two that have run together lose the second without a word if it's damaged and fits within `line_length`, or if together they're exactly that long. And a sound line is unreadable if its unused columns pass for a record, as a second date and amount can. If all lines are padded, any other length could be refused.
+9. **How is a mistake put right?** The spec has no correction, so here there's none. A chargeback dated 2072 for 2027 is accepted, its corrected copy is a duplicate, and its answer is rejected as too early. The only way out is to edit book.json, and a deadline that's edited there is believed, even if it's before the chargeback.
 
 ## Rules that must always hold
 1. A re-sent record is never counted twice: one with the same acquirer reference, cycle and amount as one in the book changes nothing.

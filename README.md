@@ -28,7 +28,7 @@ The book and the files are held in memory. A million records take about 5 second
 |-|-|
 | `name` | Its name in the book. Keep it the same, since duplicates are found within one name. |
 | `file_prefix` | How its files' names begin. |
-| `layout` | `delimited`, with a `separator` and the header's name for each column. Or `fixed_width`, with each column's first and last byte, counted from 1, `skip_prefixes` for header and trailer lines, and `line_length`, the bytes in a full line. That's optional, but it's the surest way to notice a missing line ending. |
+| `layout` | `delimited`, with a `separator` and the header's name for each column. Or `fixed_width`, with each column's first and last byte, counted from 1, `skip_prefixes` for header and trailer lines, and `line_length`, the bytes in a full line. That's optional, but where lines are padded in full, it's the surest way to notice a missing line ending. |
 | `dates` | A pattern with YYYY, MM and DD, such as `DD.MM.YYYY`. |
 | `amounts` | `point` (1234.50), `comma` (1234,50) or `cents` (123450). |
 | `cycles` | Its codes for `chargeback`, `representment` and `second_chargeback`. |
@@ -61,8 +61,8 @@ The proofs are about calls that finish. That none panics is only tested.
 
 ## What's tested, or checked at run time
 - **Tested:** reading the settings, handing each record to the book, and the report's contents. The book and the report are compared with a plain model on generated records, over several days.
-- **Tested on generated notes:** in a valid file, each row is read exactly as it was sent, or is reported. An ordinary address doesn't hold a row up.
-- **Tested on damaged files:** with stray quotes, changed bytes and damaged line endings on any lines, each record is read or its line is reported. Finding a damaged record inside a quoted cell or a header depends on what it looks like (NOTES.md), so a small piece of one can be missed. A fixed-width layout with no `line_length` only finds a whole one. A digit that has changed to another isn't noticed.
+- **Tested on generated notes and names:** in a valid file, each row is read exactly as it was sent, or is reported. An ordinary address doesn't hold a row up. An accent in a fixed-width line doesn't change its amount, whether it's padded by bytes or by characters.
+- **Tested on damaged files:** with stray quotes, changed bytes and damaged line endings on any lines, each record is read or its line is reported. Finding a damaged record inside a quoted cell or a header depends on what it looks like (NOTES.md), so a small piece of one can be missed. In a fixed-width line, a damaged one is only found if it runs past `line_length`, and none is found in a line of exactly that length. A digit that has changed to another isn't noticed, and nor is a line that's missing altogether.
 - **Tested in simulation:** every record reaches the book once, in the same order whichever file is read fastest, and the total adds up after every step. Two runs at once lose nothing. A kill, a power cut or a failing disk leaves the old book or the new one.
 - **Checked on every load:** a book.json is refused and left alone if its total is wrong, two cases share a record, or a case has a cycle, a date or an amount that the rules above don't allow. Its deadlines aren't counted again.
 
