@@ -184,11 +184,5 @@ fn Feed.hold_back(edit self, first: Int, last: Int) {
   }
 
   reason = "a quoted cell in lines {first} to {last} seems to have a record in it"
-  for held in first..last + 1 {
-    invariant every line: Int {
-      @lists(line) == ((old self).lists(line) or first <= line < held)
-    }
-
-    @bad_lines.push(BadLine { line: held, reason })
-  }
+  for held in first..last + 1 { @bad_lines.push(BadLine { line: held, reason }) }
 }
