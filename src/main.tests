@@ -175,6 +175,17 @@ test "a file that can't be read stops the whole run" with scenarios {
   })
 }
 
+test "a file that's cut short stops the whole run" with scenarios {
+  with_tool(() => {
+    trailer = each("", "TRL3\n")
+    write_file("PAC3", "HDR20270107\n450T4        R4        20270107000000000700\n{trailer}")
+    run = run_command("merge book northbank-1 PAC3")
+    expect run.exit_code == 2 and run.stdout == ""
+    expect run.stderr.contains("PAC3") and run.stderr.contains("trailer")
+    expect read_file("book/book.json") is none
+  })
+}
+
 test "a mistyped folder doesn't start a new book" with scenarios {
   with_tool(() => {
     expect run_command("merge boko PAC1") == stopped(`"boko/settings.json": no such file or folder`)
