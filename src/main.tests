@@ -186,6 +186,42 @@ test "a file that's cut short stops the whole run" with scenarios {
   })
 }
 
+type Fate = arrives | is_garbled | is_blanked | is_lost
+
+test "a file is merged exactly when its trailer and a line for each record have arrived" (
+  fates: List<Fate>,
+  cut_at: u16?,
+) with scenarios {
+  ending = each("\n", "\r\n")
+  var file = "HDR20270105{ending}"
+  for at, fate in fates {
+    line = "450{"T{at}".pad_end(10)}{"R{at}".pad_end(10)}20270104000000000100"
+    file.add(match fate {
+      :arrives => "{line}{ending}"
+      :is_garbled => "?{line[1..]}{ending}"
+      :is_blanked => "{ending}"
+      :is_lost => ""
+    })
+  }
+
+  file.add("TRL{fates.size}{ending}")
+  if cut_at is some(at) { file.truncate(Int(at) % file.size) }
+
+  with_tool(() => {
+    expect run_command("merge book northbank-1").exit_code == 0
+    book = read_file("book/book.json")
+    write_file("PAC3", file)
+    run = run_command("merge book northbank-2 PAC3")
+    if cut_at is none and fates.all(fate => fate is :arrives | :is_garbled) {
+      expect run.exit_code == if fates.has(:is_garbled) { 1 } else { 0 }
+      expect run.stdout.starts_with("New cases: {fates.count(fate => fate is :arrives)}\n")
+    } else {
+      expect run.exit_code == 2 and run.stdout == ""
+      expect read_file("book/book.json") == book
+    }
+  })
+}
+
 test "a mistyped folder doesn't start a new book" with scenarios {
   with_tool(() => {
     expect run_command("merge boko PAC1") == stopped(`"boko/settings.json": no such file or folder`)
