@@ -4,7 +4,7 @@ import csv
 import time { Date }
 import ./delimited { BadHeader }
 import ./feeds { Feed, Row }
-import ./helpers { january, sender }
+import ./helpers { january, sender_without_trailer }
 import ./records { Cycle, Entry, Record }
 
 table Bank  | prefix: Str  | separator: Str | header: Str {
@@ -118,7 +118,7 @@ fn expect_nothing_is_lost(bank: Bank, header_ending: Ending, lines: [Line]) {
     file.extend(line.ending.text)
   }
 
-  feed = feeds.parse(file, sender(bank.prefix)) catch BadHeader { .. } {
+  feed = feeds.parse(file, sender_without_trailer(bank.prefix)) catch BadHeader { .. } {
     expect not header_ending.is_sound
     return
   }

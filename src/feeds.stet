@@ -4,6 +4,7 @@ import ./fixed_width
 import ./readings { Reading }
 import ./records { Record }
 import ./settings_file { Acquirer, Delimited, FixedWidth }
+import ./trailers
 
 // Every line that should be a record ends up in one of the two lists.
 pub data Feed { rows: List<Row> = [], bad_lines: List<BadLine> = [] }
@@ -43,7 +44,10 @@ pub fn parse(contents: [u8], acquirer: Acquirer) -> Feed {
 
   var feed = match acquirer.layout {
     :delimited(layout) => parse_delimited(lines, layout, acquirer)
-    :fixed_width(layout) => parse_fixed_width(lines, layout, acquirer)
+    :fixed_width(layout) => {
+      trailers.check(lines, unfinished, layout)
+      parse_fixed_width(lines, layout, acquirer)
+    }
   }
 
   if unfinished is some(line) and not line.trim().is_empty() {

@@ -1,5 +1,5 @@
 import ./delimited { BadHeader }
-import ./helpers { record, sender }
+import ./helpers { record, sender, sender_without_trailer }
 import ./records { Id }
 
 const header = "txn_id,arn,type,amount,date,note\n"
@@ -27,7 +27,7 @@ test "each layout gives the same record" {
 
 test "a day with no records is fine" {
   expect northbank("") == Feed {}
-  expect parse("", sender(each("northbank-", "PAC"))) == Feed {}
+  expect parse("", sender_without_trailer(each("northbank-", "PAC"))) == Feed {}
 }
 
 test "a column that isn't used may hold line breaks and Latin-1" {
@@ -147,7 +147,7 @@ test "a number in a note is only one sign of a record" {
 }
 
 test "a fixed-width line has to reach the end of every field" {
-  feed = parse("{fixed_line[..42]}\r\n", sender("PAC"))
+  feed = parse("{fixed_line[..42]}\r\n", sender_without_trailer("PAC"))
   expect feed == Feed { bad_lines: [BadLine { line: 1, reason: "it's too short" }] }
 }
 
@@ -176,7 +176,7 @@ test "damage to one line leaves it accounted for, and the next line whole" (
   damaged[Int(position) % (line.size - 1)] = byte
 
   lines = concat([damaged, line])
-  feed = if is_fixed { parse(lines, sender("PAC")) } else { northbank(lines) }
+  feed = if is_fixed { parse(lines, sender_without_trailer("PAC")) } else { northbank(lines) }
   expect feed.rows.size + feed.bad_lines.size >= 2
   expect feed.rows.last()?.record.entry.cents == 125_50
 }

@@ -10,7 +10,15 @@ data TooShort {}
 // Whether a line is blank, or begins like a header or a trailer.
 pub spec fn may_skip(line: [u8], layout: FixedWidth) -> Bool {
   (every byte in line { byte.is_space() })
+    or (layout.trailer is some(trailer) and line.starts_with(trailer.prefix))
     or any prefix in layout.skip_prefixes { line.starts_with(prefix) }
+}
+
+pub fn is_blank(line: [u8]) -> Bool { line.trim().is_empty() }
+
+pub fn is_header_or_trailer(line: [u8], layout: FixedWidth) -> Bool {
+  layout.skip_prefixes.any(prefix => line.starts_with(prefix))
+    or (layout.trailer is some(trailer) and line.starts_with(trailer.prefix))
 }
 
 pub fn read_line(whole_line: [u8], layout: FixedWidth, acquirer: Acquirer) -> Reading {
@@ -22,13 +30,13 @@ pub fn read_line(whole_line: [u8], layout: FixedWidth, acquirer: Acquirer) -> Re
   }
 
   line = whole_line.strip_suffix("\r") else whole_line
-  if line.trim().is_empty() { return :skipped }
+  if is_blank(line) { return :skipped }
 
   if layout.line_length is some(length) and line.trim_end().size > length {
     return :unreadable("it's over {length} bytes long, so a line ending may be missing")
   }
 
-  if layout.skip_prefixes.any(prefix => line.starts_with(prefix)) {
+  if is_header_or_trailer(line, layout) {
     if not has_record(line, layout, acquirer) { return :skipped }
     return :unreadable("it begins like a header or a trailer, but has a record in it")
   }

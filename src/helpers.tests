@@ -21,3 +21,10 @@ pub const example_settings: [u8] = embed "../example/book/settings.json"
 pub fn sender(file_name: Str) -> Acquirer {
   settings_file.decode(example_settings).sender(file_name) else panic("it's in the example")
 }
+
+// For tests of what becomes of each line, since a trailer would have the whole file refused.
+pub fn sender_without_trailer(file_name: Str) -> Acquirer {
+  var acquirer = sender(file_name)
+  if edit acquirer.layout is :fixed_width(layout) { layout.trailer = none }
+  acquirer
+}

@@ -5,11 +5,13 @@ import json
 import system
 import ./book_file
 import ./books { Book }
+import ./delimited { BadHeader }
 import ./feeds
 import ./merge { Merged }
 import ./records { Id }
 import ./report
 import ./settings_file { Settings }
+import ./trailers { BadTrailer }
 
 // Merges acquirers' chargeback files into one case book. FOLDER has settings.json and the book.
 type Command =
@@ -49,7 +51,10 @@ fn read_feed(file: cli.File, settings: Settings) -> feeds.Feed {
     else fail Problem { message: "{file.text()}: no acquirer's file_prefix matches its name" }
   contents = io.reader(file.path()).read_all()
   feeds.parse(contents, acquirer) catch e {
-    fail Problem { message: "{file.text()}: the header is wrong: {e.reason}" }
+    match e {
+      BadHeader(bad) => fail Problem { message: "{file.text()}: the header is wrong: {bad.reason}" }
+      BadTrailer(bad) => fail Problem { message: "{file.text()}: {bad.reason}" }
+    }
   }
 }
 

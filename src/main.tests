@@ -14,8 +14,8 @@ fn with_tool(scene: fn()) {
   scenarios.run(main, autostart: false, files: [("book/settings.json", example_settings)], () => {
     write_file("northbank-1", header + "T1,R1,CB1,125.50,2027-01-04\n")
     write_file("northbank-2", header + "T1,R1,REP,125.50,2027-01-19\nT1,R1,CB2,100.00,2027-01-20\n")
-    write_file("PAC1", "450T2        R1        20270104000000006000\n")
-    write_file("PAC2", "205T2        R1        20270120000000006000\n")
+    write_file("PAC1", "450T2        R1        20270104000000006000\nTRL1\n")
+    write_file("PAC2", "205T2        R1        20270120000000006000\nTRL1\n")
     scene()
   })
 }
@@ -49,7 +49,7 @@ test "show gives each case's whole history" with scenarios {
   with_tool(() => {
     expect run_command("show book") == stopped("there's no book.json in that folder")
     write_file("northbank-3", header + "T1,R2,REP,5.00,2027-01-21\n")
-    write_file("PAC3", "205T2        R2        20270105000000006000\n")
+    write_file("PAC3", "205T2        R2        20270105000000006000\nTRL1\n")
     expect run_command("merge book northbank-1 northbank-3 PAC1 PAC2").exit_code == 0
     expect run_command("merge book northbank-2 PAC3").exit_code == 0
 
@@ -80,7 +80,7 @@ test "show gives each case's whole history" with scenarios {
 
 test "a rejected or unreadable line exits with 1, and the rest is saved" with scenarios {
   with_tool(() => {
-    write_file("PAC3", "nonsense\n")
+    write_file("PAC3", "nonsense\nTRL1\n")
     expect run_command("merge book northbank-1 {each("PAC2", "PAC3")}").exit_code == 1
     expect run_command("merge book northbank-1").stdout.contains("Duplicates: 1")
   })
@@ -93,6 +93,7 @@ test "a missing line ending doesn't lose a record without a word" with scenarios
       """
         450T3        R3        20270104000000006000450T4        R4        20270104000000007000
         450T5        R5        20270104000000008000
+        TRL2
 
         """,
     )
@@ -109,6 +110,11 @@ test "a missing line ending doesn't lose a record without a word" with scenarios
 
       """
     expect run_command("merge book PAC3") == CommandResult { exit_code: 1, stdout: report }
+
+    // If the trailer counts both of them, the file has lost a line.
+    write_file("PAC3", (read_file("PAC3") else panic("it's there")).replace("TRL2", "TRL3"))
+    expect run_command("merge book PAC3")
+      == stopped("PAC3: its trailer's count of records is 3, but it has 2")
   })
 }
 

@@ -20,6 +20,8 @@ table Mistake        | from: Str              | to: Str              | complaint
   backward_span      | `"to": 13`             | `"to": 3`            | "from <= to"
   short_lines        | `"line_length": 43`    | `"line_length": 42`  | "end of every column"
   skips_all          | `"HDR"`                | `""`                 | "can't be empty"
+  all_trailers       | `"TRL"`                | `""`                 | "can't be empty"
+  backward_count     | `"to": 9}`             | `"to": 3}`           | "from <= to"
   short_year         | "YYYYMMDD"             | "YYMMDD"             | "YYYY, MM and DD"
   unknown_cycle      | `"2": "representment"` | `"2": "refund"`      | "cycles"
 }

@@ -34,7 +34,7 @@ END
 
 # There are more files than may be open at once.
 for i in $(seq 1000); do
-  printf '450P%-9dR%-9d20270104000000000001\n' "$i" "$i" > "PAC$i"
+  printf '450P%-9dR%-9d20270104000000000001\nTRL1\n' "$i" "$i" > "PAC$i"
 done
 (ulimit -n 256 && "$PROGRAM" merge book PAC* > report)
 "$PROGRAM" show book > cases
@@ -66,9 +66,22 @@ grep -qx 'Unreadable lines: 2' report
 # A thousand records have lost their line endings. That's noticed even without a line length.
 grep -v line_length book/settings.json > settings.json
 mv settings.json book/settings.json
-{ cat PAC* | tr -d '\n'; echo; } > joined
+{ grep -h ^450 PAC* | tr -d '\n'; printf '\nTRL1\n'; } > joined
 mv joined PAC-joined
 code=0
 "$PROGRAM" merge book PAC-joined > report || code=$?
 test "$code" = 1
 grep -qx 'Unreadable lines: 1' report
+
+# One line is missed among 100,000, and then none of the others is merged.
+awk 'BEGIN {
+  for (i = 0; i < 100000; i++) printf "450Q%-9dQ%-9d20270104000000000001\n", i, i
+  print "TRL100000"
+}' > PAC-whole
+sed 50000d PAC-whole > PAC-short
+code=0
+"$PROGRAM" merge book PAC-short > report 2> error || code=$?
+test "$code" = 2
+grep -q 'PAC-short: .*trailer.* 100000, but it has 99999$' error
+"$PROGRAM" merge book PAC-whole > report
+grep -qx 'New cases: 100000' report

@@ -17,6 +17,6 @@ cmp before.json book/book.json
 
 # The files are read at once: the first pipe is only filled after the second has been emptied.
 mkfifo PAC-slow PAC-fast
-timeout 20 sh -c 'yes HDR | head -n 100000 > PAC-fast; echo HDR > PAC-slow' &
+timeout 20 sh -c 'yes TRL0 | head -n 100000 > PAC-fast; echo TRL0 > PAC-slow' &
 timeout 20 "$PROGRAM" merge book PAC-slow PAC-fast > piped
 wait

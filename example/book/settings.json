@@ -43,7 +43,8 @@
       "file_prefix": "PAC",
       "layout": {
         "type": "fixed_width",
-        "skip_prefixes": ["HDR", "TRL"],
+        "skip_prefixes": ["HDR"],
+        "trailer": {"prefix": "TRL", "count": {"from": 4, "to": 9}},
         "line_length": 43,
         "columns": {
           "cycle": {"from": 1, "to": 3},

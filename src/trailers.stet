@@ -1,0 +1,38 @@
+// Checks a fixed-width file against its trailer, which is the only sign that it has lost lines.
+import ./fixed_width
+import ./settings_file { FixedWidth, Span }
+
+// If a file may have lost lines, none of it is merged.
+pub data BadTrailer { reason: Text }
+
+// `unfinished` is what follows the last line ending, unless that's allowed to be one of the lines.
+pub fn check(lines: [[u8]], unfinished: [u8]?, layout: FixedWidth) {
+  trailer = layout.trailer else return
+  if unfinished is some(line) and not fixed_width.is_blank(line) {
+    fail BadTrailer { reason: "it ends partway along a line, and not with a whole trailer" }
+  }
+
+  missing = "it doesn't end with a trailer, so it may have been cut short"
+  last = lines.last_where(line => not fixed_width.is_blank(line))
+    else fail BadTrailer { reason: missing }
+  if not last.starts_with(trailer.prefix) { fail BadTrailer { reason: missing } }
+
+  digits = cell_of(last, trailer.count)
+  if digits.is_empty() or not digits.all(byte => byte.is_digit()) {
+    fail BadTrailer { reason: "its trailer's count is blank, or isn't digits" }
+  }
+
+  records = lines.count(
+    line => not fixed_width.is_blank(line) and not fixed_width.is_header_or_trailer(line, layout)
+  )
+  if digits.parse_digits(10) != records {
+    count = digits.trim_start_chars("0").utf8_lossy().pad_start(1, '0')  // It may not fit an Int.
+    fail BadTrailer { reason: "its trailer's count of records is {count}, but it has {records}" }
+  }
+}
+
+// A trailer isn't padded, so it needn't reach the end of these columns.
+fn cell_of(whole_line: [u8], columns: Span) -> [u8] {
+  line = whole_line.strip_suffix("\r") else whole_line
+  line[min(columns.from - 1, line.size)..min(columns.to, line.size)].trim_chars(" ")
+}
