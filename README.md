@@ -56,7 +56,8 @@ The proofs are about calls that finish. That none panics is only tested.
 - No line is passed over. Each is read or listed as unreadable, unless it's blank, begins like a header or a trailer, or is part of a quoted row of several lines. Such a row is read or listed under its first line.
 - Every record from a fixed-width file is what its own line says.
 - With a `line_length`, a fixed-width line is unreadable if it has more than blanks after that byte.
-- A last line with no line ending is never read as a record, unless the settings allow it. If it isn't blank, it's listed.
+- A last line with no line ending is never read as a record, unless the settings allow it. If it isn't blank, it's listed, or the run stops for want of a trailer.
+- With a `trailer`, a file is read exactly when its last line that isn't blank is a finished trailer with the right count. A file that passes is refused once any one record's line is taken out. Cutting the count out of its columns is only tested, and so is that a refused file stops the whole run.
 
 **Saving.**
 - What's written for a book has exactly its cases and total, and a book that loads has exactly its file's. That a saved book is never refused is only tested.

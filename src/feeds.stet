@@ -38,6 +38,18 @@ pub fn parse(contents: [u8], acquirer: Acquirer) -> Feed {
       and (result.mentions(parts.size) or every byte in parts[parts.size - 1] { byte.is_space() })
   }
 
+  // With a trailer, a file is read exactly when it's whole. An unfinished line can't be the
+  // trailer.
+  claim if acquirer.layout is :fixed_width(layout) and layout.trailer is not none {
+    succeeds
+      == if acquirer.omits_last_line_ending {
+        trailers.is_whole(parts, layout)
+      } else {
+        trailers.is_whole(parts[..parts.size - 1], layout)
+          and fixed_width.is_all_spaces(parts[parts.size - 1])
+      }
+  }
+
   body = contents.strip_prefix("\u{feff}") else contents
   var lines = body.split('\n').list()
   unfinished = if acquirer.omits_last_line_ending { none } else { lines.pop() }

@@ -7,14 +7,22 @@ import ./settings_file { Acquirer, Fields, FixedWidth, last_byte }
 
 data TooShort {}
 
+pub spec fn is_all_spaces(line: [u8]) -> Bool {
+  every byte in line { byte.is_space() }
+}
+
 // Whether a line is blank, or begins like a header or a trailer.
 pub spec fn may_skip(line: [u8], layout: FixedWidth) -> Bool {
-  (every byte in line { byte.is_space() })
+  is_all_spaces(line)
     or (layout.trailer is some(trailer) and line.starts_with(trailer.prefix))
     or any prefix in layout.skip_prefixes { line.starts_with(prefix) }
 }
 
-pub fn is_blank(line: [u8]) -> Bool { line.trim().is_empty() }
+pub fn is_blank(line: [u8]) -> Bool {
+  claim result == is_all_spaces(line)
+
+  line.trim().is_empty()
+}
 
 pub fn is_header_or_trailer(line: [u8], layout: FixedWidth) -> Bool {
   layout.skip_prefixes.any(prefix => line.starts_with(prefix))

@@ -1,12 +1,36 @@
 // Checks a fixed-width file against its trailer, which is the only sign that it has lost lines.
-import ./fixed_width
+import ./fixed_width { is_all_spaces, may_skip }
 import ./settings_file { FixedWidth, Span }
 
 // If a file may have lost lines, none of it is merged.
 pub data BadTrailer { reason: Text }
 
+spec fn record_lines(lines: [[u8]], layout: FixedWidth) -> Int {
+  lines.count(line => not may_skip(line, layout))
+}
+
+// Whether the last line that isn't blank is a trailer with the right count, if there should be one.
+pub spec fn is_whole(lines: [[u8]], layout: FixedWidth) -> Bool {
+  trailer = layout.trailer else return true
+  last = lines.find_last_where(line => not is_all_spaces(line)) else return false
+  lines[last].starts_with(trailer.prefix)
+    and cell_of(lines[last], trailer.count).parse_digits(10) == record_lines(lines, layout)
+}
+
+// A whole file doesn't pass for one once it has lost a record's line.
+pub proof fn lost_line_is_noticed(lines: [[u8]], lost: Size, layout: FixedWidth) {
+  require layout.trailer is not none and is_whole(lines, layout)
+  require lost < lines.size and not may_skip(lines[lost], layout)
+
+  claim not is_whole(lines.without(lost), layout)
+}
+
 // `unfinished` is what follows the last line ending, unless that's allowed to be one of the lines.
 pub fn check(lines: [[u8]], unfinished: [u8]?, layout: FixedWidth) {
+  claim succeeds
+    == (is_whole(lines, layout)
+      and (layout.trailer is none or unfinished is not some(line) or is_all_spaces(line)))
+
   trailer = layout.trailer else return
   if unfinished is some(line) and not fixed_width.is_blank(line) {
     fail BadTrailer { reason: "it ends partway along a line, and not with a whole trailer" }
