@@ -118,6 +118,50 @@ test "a missing line ending doesn't lose a record without a word" with scenarios
   })
 }
 
+// Puts `setting` in place of pacific's line length.
+fn set_line_length(setting: Str) {
+  write_file("book/settings.json", example_settings.replace(`"line_length": 43,`, setting))
+}
+
+test "without a line length, an extra digit doesn't book a tenth of the amount" with scenarios {
+  with_tool(() => {
+    set_line_length(each("", `"line_length": null,`))
+    write_file("PAC3", "450T1        R1        202701040000000012550\nTRL1\n")
+    run = run_command("merge book PAC3")
+    expect run.exit_code == 2 and run.stdout == "" and run.stderr.contains("line_length")
+    expect read_file("book/book.json") is none
+  })
+}
+
+test "a line that's too short or too long is reported, even by a blank" with scenarios {
+  with_tool(() => {
+    set_line_length(`"line_length": 90,`)
+    lines: List<Text> = [
+      "HDR20270105",
+      "450T1        R1        20270104000000012550450T2        R2        2027010400000000",
+      "450T3        R3        20270104000000000900Corner Cafe".pad_end(90),
+      "450T4        R4        20270104000000000700".pad_end(91),
+      "450T5        R5        20270104000000000800",
+    ]
+    write_file("PAC3", "{lines.join("\n")}\nTRL4\n")
+    report = """
+      New cases: 1
+        T3  chargeback  2027-01-04  9.00  pacific  R3  PAC3:3
+      New cycles: 0
+      Duplicates: 0
+      Voided: 0
+      Rejected: 0
+      Unreadable lines: 3
+        PAC3:2  it has 82 bytes, and not 90
+        PAC3:4  it has 91 bytes, and not 90
+        PAC3:5  it has 43 bytes, and not 90
+      Book: 1 case, 1 open, 9.00 in dispute
+
+      """
+    expect run_command("merge book PAC3") == CommandResult { exit_code: 1, stdout: report }
+  })
+}
+
 test "two stray quotes don't lose records without a word" with scenarios {
   with_tool(() => {
     write_file(
