@@ -50,6 +50,13 @@ pub fn parse(contents: [u8], acquirer: Acquirer) -> Feed {
       }
   }
 
+  // No record comes from a fixed-width line of the wrong length.
+  claim if succeeds and acquirer.layout is :fixed_width(layout) {
+    every row in result.rows {
+      layout.line_length == fixed_width.length_of(parts[row.line - 1])
+    }
+  }
+
   body = contents.strip_prefix("\u{feff}") else contents
   var lines = body.split('\n').list()
   unfinished = if acquirer.omits_last_line_ending { none } else { lines.pop() }

@@ -18,6 +18,11 @@ pub spec fn may_skip(line: [u8], layout: FixedWidth) -> Bool {
     or any prefix in layout.skip_prefixes { line.starts_with(prefix) }
 }
 
+// A line's size in bytes, without the CR of its line ending.
+pub spec fn length_of(line: [u8]) -> Int {
+  line.size - if line.last() == '\r' { 1 } else { 0 }
+}
+
 pub fn is_blank(line: [u8]) -> Bool {
   claim result == is_all_spaces(line)
 
@@ -31,6 +36,7 @@ pub fn is_header_or_trailer(line: [u8], layout: FixedWidth) -> Bool {
 
 pub fn read_line(whole_line: [u8], layout: FixedWidth, acquirer: Acquirer) -> Reading {
   claim if result is :skipped { may_skip(whole_line, layout) }
+  claim if result is :record(_) { layout.line_length == length_of(whole_line) }
 
   // With a line length, nothing can hide past the end of a line that's accepted or skipped.
   claim if result is not :unreadable(_) and layout.line_length is some(length) {
