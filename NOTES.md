@@ -7,8 +7,7 @@
 4. **Whose reference is it?** Here a reference belongs to its acquirer, so two acquirers that happen to use the same one don't lose a chargeback. Within one acquirer, the spec is taken at its word: the same reference, cycle and amount is a duplicate even if it names another transaction.
 5. **May an answer be for more than it answers?** Here it may not, though a change in an exchange rate could cause that. All amounts are taken to be in one currency.
 6. **Is it a note, or records between two stray quotes?** In a delimited file, the two can be the same bytes. Here neither is guessed, since a wrong record can't be taken out of the book. Every line of such a row is reported, and none is merged until someone mends the file. That holds up sound records between the two quotes, and a real record whose note looks like one. If an acquirer never sends a line break in a cell, its lines could safely be read one by one.
-7. **Does every fixed-width acquirer pad its lines in full?** Here shorter lines are accepted too, and then `line_length` can't do its job. Two that have run together lose the second without a word if it's damaged and fits within `line_length`, or if together they're exactly that long. And a sound line is unreadable if its unused columns pass for a record, as a second date and amount can. If all lines are padded, any other length could be refused.
-8. **How is a mistake put right?** The spec has no correction, so here there's none. A chargeback dated 2072 for 2027 is accepted, its corrected copy is a duplicate, and its answer is rejected as too early. The only way out is to edit book.json, and a deadline that's edited there is believed, even if it's before the chargeback.
+7. **How is a mistake put right?** The spec has no correction, so here there's none. A chargeback dated 2072 for 2027 is accepted, its corrected copy is a duplicate, and its answer is rejected as too early. The only way out is to edit book.json, and a deadline that's edited there is believed, even if it's before the chargeback.
 
 ## Rules that must always hold
 1. A re-sent record is never counted twice: one with the same acquirer reference, cycle and amount as one in the book changes nothing.
@@ -20,6 +19,7 @@
 7. Only what an acquirer sent as a record is merged, and never the text of a note in a valid row.
 8. The same files, in the same order, give the same book, whichever is read fastest, and a run that fails leaves the book whole.
 9. With a trailer set, a file that's lost it, or a record's line, never changes the book.
+10. No record comes from a fixed-width line of the wrong length.
 
 ## Other rules
 - Business days are Monday to Friday, apart from holidays. The chargeback's own day isn't counted, and a representment on the deadline itself is in time.
@@ -34,8 +34,8 @@
 - A bad line costs only itself, unless its quote makes a valid row with later lines. But a file that's missing, has a wrong header or matches no acquirer stops the run, and nothing is merged.
 - A quoted cell may have line breaks. But every line of a row is unreadable if one of them is a record by itself, or if a cell or two of the lines look like one. A header is wrong if it looks like a record, or has a date for a name.
 - Text looks like a record if it has at least two separators, and three of these: a line break, as many separators as a row, a cycle's code, an amount and a date. In cents, a number only counts as an amount along with a code, a date or a line that's as wide as a row.
-- A fixed-width line is unreadable if it has more than blanks after `line_length`, or is a header or a trailer with a whole record in it. So is one in which a whole record starts partway along, unless it's exactly `line_length` long.
-- Fixed-width columns are counted in bytes. A line is unreadable if counting them in UTF-8 characters gives another record, unless it's exactly `line_length` long.
+- Every fixed-width acquirer pads its records in full, by bytes. A line of exactly `line_length` is one record, whatever its unused columns hold.
+- A fixed-width header or trailer may be of any length, but is unreadable if it has more than blanks after `line_length`, or a whole record in it.
 - Records that have run together are reported as one line, and none of them is merged.
 - Without a `trailer`, an empty file is a day with no records.
 - Only a file's last trailer is checked, and only its count, against the whole file. Two records that have run together count as one.

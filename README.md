@@ -28,7 +28,7 @@ The book and the files are held in memory. A million records take about 5 second
 |-|-|
 | `name` | Its name in the book. Keep it the same, since duplicates are found within one name. |
 | `file_prefix` | How its files' names begin. |
-| `layout` | `delimited`, with a `separator` and the header's name for each column. Or `fixed_width`, with each column's first and last byte, counted from 1, `skip_prefixes` for header and trailer lines, and `line_length`, the bytes in a full line. That's optional, but where lines are padded in full, it's the surest way to notice a missing line ending. |
+| `layout` | `delimited`, with a `separator` and the header's name for each column. Or `fixed_width`, with each column's first and last byte, counted from 1, `skip_prefixes` for header and trailer lines, and `line_length`, which is required. A line that isn't blank, a header or a trailer is unreadable unless it has exactly that many bytes, without its line ending. |
 | `dates` | A pattern with YYYY, MM and DD, such as `DD.MM.YYYY`. |
 | `amounts` | `point` (1234.50), `comma` (1234,50) or `cents` (123450). |
 | `cycles` | Its codes for `chargeback`, `representment` and `second_chargeback`. |
@@ -55,7 +55,7 @@ The proofs are about calls that finish. That none panics is only tested.
 - A valid quoted row is never cut up, and a record only comes from the start of a row. So the text of a note isn't merged.
 - No line is passed over. Each is read or listed as unreadable, unless it's blank, begins like a header or a trailer, or is part of a quoted row of several lines. Such a row is read or listed under its first line.
 - Every record from a fixed-width file is what its own line says.
-- With a `line_length`, a fixed-width line is unreadable if it has more than blanks after that byte.
+- No record comes from a fixed-width line of another length than `line_length`. Even a header or a trailer is unreadable if it has more than blanks after that byte.
 - A last line with no line ending is never read as a record, unless the settings allow it. If it isn't blank, it's listed, or the run stops for want of a trailer.
 - With a `trailer`, a file is read exactly when its last line that isn't blank is a finished trailer with the right count. A file that passes is refused once any one record's line is taken out. Cutting the count out of its columns is only tested, and so is that a refused file stops the whole run.
 
@@ -67,7 +67,7 @@ The proofs are about calls that finish. That none panics is only tested.
 ## What's tested, or checked at run time
 - **Tested:** reading the settings, handing each record to the book, and the report's contents. The book and the report are compared with a plain model on generated records, over several days.
 - **Tested on generated notes and names:** in a valid file, each row is read exactly as it was sent, or is reported. An ordinary address doesn't hold a row up. An accent in a fixed-width line doesn't change its amount, whether it's padded by bytes or by characters.
-- **Tested on damaged files:** with stray quotes, changed bytes and damaged line endings on any lines, each record is read or its line is reported. Finding a damaged record inside a quoted cell or a header depends on what it looks like (NOTES.md), so a small piece of one can be missed. In a fixed-width line, a damaged one is only found if it runs past `line_length`, and none is found in a line of exactly that length. A digit that has changed to another isn't noticed, and without a `trailer`, nor is a line that's missing altogether.
+- **Tested on damaged files:** with stray quotes, changed bytes and damaged line endings on any lines, each record is read or its line is reported. Finding a damaged record inside a quoted cell or a header depends on what it looks like (NOTES.md), so a small piece of one can be missed. None is looked for in the unused columns of a fixed-width line of the right length. A digit that has changed to another isn't noticed, and without a `trailer`, nor is a line that's missing altogether.
 - **Tested in simulation:** every record reaches the book once, in the same order whichever file is read fastest, and the total adds up after every step. Two runs at once lose nothing. A kill, a power cut or a failing disk leaves the old book or the new one.
 - **Checked on every load:** a book.json is refused and left alone if its total is wrong, two cases share a record, or a case has a cycle, a date or an amount that the rules above don't allow. Its deadlines aren't counted again.
 

@@ -87,7 +87,11 @@ fn parse_fixed_width(lines: [[u8]], layout: FixedWidth, acquirer: Acquirer) -> F
     }
   }
 
-  // Every record is what its own line says.
+  // Every record is what its own line says, and that line is of the right length.
+  claim every row in result.rows {
+    layout.line_length == fixed_width.length_of(lines[row.line - 1])
+  }
+
   claim every row in result.rows {
     fixed_width.read_line(lines[row.line - 1], layout, acquirer) == :record(row.record)
   }

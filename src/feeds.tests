@@ -148,7 +148,7 @@ test "a number in a note is only one sign of a record" {
 
 test "a fixed-width line has to reach the end of every field" {
   feed = parse("{fixed_line[..42]}\r\n", sender_without_trailer("PAC"))
-  expect feed == Feed { bad_lines: [BadLine { line: 1, reason: "it's too short" }] }
+  expect feed == Feed { bad_lines: [BadLine { line: 1, reason: "it has 42 bytes, and not 43" }] }
 }
 
 test "a header has to name each column once" {

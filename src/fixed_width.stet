@@ -1,11 +1,8 @@
-// Reads the lines of a fixed-width file. No column covers a line's end, or a header or a trailer,
-// so a missing line ending could hide a record there. A line that may hide one is unreadable.
+// Reads the lines of a fixed-width file. Records are padded in full, so a line of any other length
+// is damaged. Headers and trailers aren't, so they're searched for a record that has run into them.
 import ./fields
 import ./readings { Reading }
-import ./records { Record }
 import ./settings_file { Acquirer, Fields, FixedWidth, last_byte }
-
-data TooShort {}
 
 pub spec fn is_all_spaces(line: [u8]) -> Bool {
   every byte in line { byte.is_space() }
@@ -38,45 +35,30 @@ pub fn read_line(whole_line: [u8], layout: FixedWidth, acquirer: Acquirer) -> Re
   claim if result is :skipped { may_skip(whole_line, layout) }
   claim if result is :record(_) { layout.line_length == length_of(whole_line) }
 
-  // With a line length, nothing can hide past the end of a line that's accepted or skipped.
-  claim if result is not :unreadable(_) and layout.line_length is some(length) {
-    every at in length..whole_line.size { whole_line[at].is_space() }
+  // Nothing can hide past the end of a line that's accepted or skipped.
+  claim if result is not :unreadable(_) {
+    every at in layout.line_length..whole_line.size { whole_line[at].is_space() }
   }
 
   line = whole_line.strip_suffix("\r") else whole_line
   if is_blank(line) { return :skipped }
 
-  if layout.line_length is some(length) and line.trim_end().size > length {
-    return :unreadable("it's over {length} bytes long, so a line ending may be missing")
-  }
-
+  length = layout.line_length
   if is_header_or_trailer(line, layout) {
+    if line.trim_end().size > length {
+      return :unreadable("it's over {length} bytes long, so a line ending may be missing")
+    }
+
     if not has_record(line, layout, acquirer) { return :skipped }
     return :unreadable("it begins like a header or a trailer, but has a record in it")
   }
 
-  // A line of the right length is trusted, since its unused columns could pass for a record.
-  reading = read_columns(line, layout, acquirer)
-  if layout.line_length == line.size { return reading }
-
-  if has_record(line[1..], layout, acquirer) {
-    return :unreadable("a record starts partway along it, so a line ending may be missing")
+  if line.size != length {
+    unit = if line.size == 1 { "byte" } else { "bytes" }
+    return :unreadable("it has {line.size} {unit}, and not {length}")
   }
 
-  if record_by_characters(line, layout, acquirer) is some(other) and reading != :record(other) {
-    return :unreadable("its columns seem to be counted in characters, and not in bytes")
-  }
-
-  reading
-}
-
-// If a line was padded by characters, each accent in it has pushed the later columns along.
-fn record_by_characters(line: [u8], layout: FixedWidth, acquirer: Acquirer) -> Record? {
-  if line.is_ascii() { return none }
-
-  text = try line.utf8()
-  one_byte_each = text.char_list().map(char => u8(min(Int(char), 0xff)))
-  if read_columns(one_byte_each, layout, acquirer) is :record(record) { record } else { none }
+  read_columns(line, layout, acquirer)
 }
 
 // Whether a whole record starts anywhere in these bytes.
@@ -98,12 +80,8 @@ fn has_record(bytes: [u8], layout: FixedWidth, acquirer: Acquirer) -> Bool {
 }
 
 fn read_columns(line: [u8], layout: FixedWidth, acquirer: Acquirer) -> Reading {
-  cells = layout.columns.map(span => {
-    cell = line.slice(span.from - 1, span.to) else fail TooShort {}
-    cell.utf8_lossy()
-  }) catch _ {
-    return :unreadable("it's too short")
-  }
+  require line.size >= last_byte(layout.columns)
 
+  cells = layout.columns.map(span => line[span.from - 1..span.to].utf8_lossy())
   readings.of_cells(cells, acquirer)
 }

@@ -105,7 +105,7 @@ test "a missing line ending doesn't lose a record without a word" with scenarios
       Voided: 0
       Rejected: 0
       Unreadable lines: 1
-        PAC3:1  it's over 43 bytes long, so a line ending may be missing
+        PAC3:1  it has 86 bytes, and not 43
       Book: 1 case, 1 open, 80.00 in dispute
 
       """

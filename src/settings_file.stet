@@ -33,12 +33,10 @@ pub type Separator = Text
 
 pub data FixedWidth {
   columns: Fields<Span>,
+  line_length: Int,  // In bytes, without the line ending.
   skip_prefixes: List<Prefix> = [],
-  line_length: Int? = none,  // In bytes, without the line ending.
   trailer: Trailer? = none,
-}
-  where line_length is not some(length) or length >= last_byte(columns),
-    "line_length has to reach the end of every column"
+} where line_length >= last_byte(columns), "line_length has to reach the end of every column"
 
 // The line that ends every file, and the columns in which it has the number of records.
 pub data Trailer { prefix: Prefix, count: Span }

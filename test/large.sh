@@ -63,15 +63,14 @@ test "$code" = 1
 grep -qx 'Duplicates: 99998' report
 grep -qx 'Unreadable lines: 2' report
 
-# A thousand records have lost their line endings. That's noticed even without a line length.
-grep -v line_length book/settings.json > settings.json
-mv settings.json book/settings.json
+# A thousand records have lost their line endings.
 { grep -h ^450 PAC* | tr -d '\n'; printf '\nTRL1\n'; } > joined
 mv joined PAC-joined
 code=0
 "$PROGRAM" merge book PAC-joined > report || code=$?
 test "$code" = 1
 grep -qx 'Unreadable lines: 1' report
+grep -q 'it has 43000 bytes, and not 43$' report
 
 # One line is missed among 100,000, and then none of the others is merged.
 awk 'BEGIN {
