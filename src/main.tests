@@ -272,6 +272,16 @@ test "a file is merged exactly when its trailer and a line for each record have 
   })
 }
 
+// The example's list of holidays runs out before 2027-02-15, which is one.
+test "an answer in time isn't voided once the holidays run out" with scenarios {
+  with_tool(() => {
+    write_file("northbank-3", header + "T3,R3,CB1,20.00,2027-02-01\nT3,R3,REP,20.00,2027-02-16\n")
+    run = run_command("merge book northbank-3")
+    expect run.stdout.contains("Voided: 0\n") and run.exit_code == 1
+    expect run.stdout.contains("northbank-3:2  its deadline is after holidays_through\n")
+  })
+}
+
 test "a mistyped folder doesn't start a new book" with scenarios {
   with_tool(() => {
     expect run_command("merge boko PAC1") == stopped(`"boko/settings.json": no such file or folder`)
