@@ -1,4 +1,5 @@
-import ./helpers { example_settings, january }
+import ./books { Book }
+import ./helpers { date, example_settings, january, record }
 
 test "a file's name says who sent it, and its folder doesn't" {
   settings = decode(example_settings)
@@ -9,6 +10,25 @@ test "a file's name says who sent it, and its folder doesn't" {
 
 test "deadlines follow the settings' days and holidays" {
   expect decode(example_settings).calendar().deadline(january(4)) == january(19)
+}
+
+type DayCount = Int where 0 <= it <= 60
+
+test "whatever holidays come after the list's end, a case only opens with its true deadline" (
+  unlisted: List<DayCount>,
+) {
+  settings = decode(example_settings)
+  later = unlisted.filter_map(days => date("2027-02-13").plus_days(days))
+  true_calendar = Calendar(settings.response_days, settings.holidays + later)
+  for day in january(1).through(date("2027-03-31")) {
+    var book = Book(), sent = record("T1", :chargeback, "R1", 100_00, 4)
+    sent.entry.date = day
+    _ = book.add(sent, settings.calendar())
+    match book.cases.get("T1") {
+      some(case) => expect true_calendar.deadline(day) == case.deadline
+      none => expect day > january(31)
+    }
+  }
 }
 
 table Mistake        | from: Str              | to: Str              | complaint: Str {
