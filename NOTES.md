@@ -2,12 +2,11 @@
 
 ## Open questions about the spec
 1. **When is a case open?** The spec has no record that settles a case. Here a chargeback puts its amount in dispute, a representment takes its own amount out, and a second chargeback puts its own back. A case is open while any of it is in dispute, so one that nobody answers stays open.
-2. **How long is the deadline?** The spec gives no number of days and no holidays, so the team has to set both. Nothing warns when the holidays run out, and a missing one makes deadlines a day early, for good. An answer on the true last day is then voided.
-3. **"Arrives after" or "dated after" the deadline?** The spec says both. Here only the representment's own date counts, so merging a file late never voids anything. But if a copy that was re-sent with a late date is merged in an earlier run than its original, the copy is voided and the original is a duplicate.
-4. **Whose reference is it?** Here a reference belongs to its acquirer, so two acquirers that happen to use the same one don't lose a chargeback. Within one acquirer, the spec is taken at its word: the same reference, cycle and amount is a duplicate even if it names another transaction.
-5. **May an answer be for more than it answers?** Here it may not, though a change in an exchange rate could cause that. All amounts are taken to be in one currency.
-6. **Is it a note, or records between two stray quotes?** In a delimited file, the two can be the same bytes. Here neither is guessed, since a wrong record can't be taken out of the book. Every line of such a row is reported, and none is merged until someone mends the file. That holds up sound records between the two quotes, and a real record whose note looks like one. If an acquirer never sends a line break in a cell, its lines could safely be read one by one.
-7. **How is a mistake put right?** The spec has no correction, so here there's none. A chargeback dated 2072 for 2027 is accepted, its corrected copy is a duplicate, and its answer is rejected as too early. The only way out is to edit book.json, and a deadline that's edited there is believed, even if it's before the chargeback.
+2. **"Arrives after" or "dated after" the deadline?** The spec says both. Here only the representment's own date counts, so merging a file late never voids anything. But if a copy that was re-sent with a late date is merged in an earlier run than its original, the copy is voided and the original is a duplicate.
+3. **Whose reference is it?** Here a reference belongs to its acquirer, so two acquirers that happen to use the same one don't lose a chargeback. Within one acquirer, the spec is taken at its word: the same reference, cycle and amount is a duplicate even if it names another transaction.
+4. **May an answer be for more than it answers?** Here it may not, though a change in an exchange rate could cause that. All amounts are taken to be in one currency.
+5. **Is it a note, or records between two stray quotes?** In a delimited file, the two can be the same bytes. Here neither is guessed, since a wrong record can't be taken out of the book. Every line of such a row is reported, and none is merged until someone mends the file. That holds up sound records between the two quotes, and a real record whose note looks like one. If an acquirer never sends a line break in a cell, its lines could safely be read one by one.
+6. **How is a mistake put right?** The spec has no correction, so here there's none. A chargeback dated 2072 for 2027 is accepted, its corrected copy is a duplicate, and its answer is rejected as too early. The only way out is to edit book.json, and a deadline that's edited there is believed, even if it's before the chargeback.
 
 ## Rules that must always hold
 1. A re-sent record is never counted twice: one with the same acquirer reference, cycle and amount as one in the book changes nothing.
@@ -20,10 +19,13 @@
 8. The same files, in the same order, give the same book, whichever is read fastest, and a run that fails leaves the book whole.
 9. With a trailer set, a file that's lost it, or a record's line, never changes the book.
 10. No record comes from a fixed-width line of the wrong length.
+11. No case opens with a deadline after `holidays_through`.
 
 ## Other rules
+- The team sets the number of days and the holidays. Without `holidays_through`, the list is taken to be complete.
 - Business days are Monday to Friday, apart from holidays. The chargeback's own day isn't counted, and a representment on the deadline itself is in time.
 - A case's deadline is fixed when it opens. A later change to the settings only affects new cases. A second chargeback has no deadline.
+- Duplicates are found before `holidays_through` is looked at, and it doesn't affect a case that exists. A deadline after the year 9999 is rejected for that reason instead.
 - One run takes its records in order of date, then cycle, then file, then line. So several days' files can be merged together, in any order.
 - A voided representment stays in the history, so sending it again is a duplicate, even with another date. One that's in time, with another reference or amount, can still follow it.
 - A record is rejected if it skips or repeats a cycle, or is dated before what it answers, or is for more. A late representment is voided instead, if its case exists.

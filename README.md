@@ -22,7 +22,7 @@ Reads several acquirers' daily chargeback files at once into one case book, keye
 The book and the files are held in memory. A million records take about 5 seconds and 1.3 GB.
 
 ## Settings
-[example/book/settings.json](example/book/settings.json) has three layouts to start from. `response_days` is the number of business days in which a chargeback may be answered, and `holidays` lists the weekdays that don't count. Each of the `acquirers` has:
+[example/book/settings.json](example/book/settings.json) has three layouts to start from. `response_days` is the number of business days in which a chargeback may be answered, and `holidays` lists the weekdays that don't count. The optional `holidays_through` is the last day that this list covers. A chargeback that would open a case with a later deadline is rejected, so extend the list, and merge its file again, along with any that answer it. Each of the `acquirers` has:
 
 | Key | Meaning |
 |-|-|
@@ -48,6 +48,7 @@ The proofs are about calls that finish. That none panics is only tested.
 - A case moves forward one cycle at a time, a second chargeback only follows a representment that stands, and a fair next step is always accepted.
 - A representment on a case, unless it's a duplicate, is voided exactly when it's dated after the deadline.
 - The deadline is the set number of business days after the chargeback. Those are Monday to Friday, apart from the settings' holidays.
+- No case opens with a deadline after `holidays_through`. A new transaction's chargeback, unless it's a duplicate, opens its case if the deadline is on that day or before.
 - A record that's accepted or voided is kept in its case with exactly the acquirer, reference, amount and date that it came with. Nothing else in that case changes, and no other case does.
 
 **The files.** Cutting a file into lines, finding its header and reading one line's fields are only tested. For the lines after any header, these are proved:

@@ -86,10 +86,19 @@ pub fn Book.add(edit self, record: Record, calendar: Calendar) -> Outcome {
         == (record.cycle is :representment and record.entry.date > was.deadline)
     none => if record.cycle is :chargeback
         and calendar.deadline(record.entry.date) is some(deadline) {
-      result is :new_case and @cases.get(record.transaction) == Case(record.entry, deadline)
+      if calendar.holidays_through is some(last) and deadline > last {
+        result is :rejected(:past_holidays)
+      } else {
+        result is :new_case and @cases.get(record.transaction) == Case(record.entry, deadline)
+      }
     } else {
       result is :rejected(_)
     }
+  }
+
+  // No case opens with a deadline that a holiday which isn't listed yet could move.
+  claim if calendar.holidays_through is some(last) {
+    every transaction, case in @cases { (old @cases).has(transaction) or case.deadline <= last }
   }
 
   // A later record is kept in its case exactly as it was sent, and nothing else there changes.
@@ -130,6 +139,7 @@ fn Book.open_case(edit self, record: Record, calendar: Calendar) -> Outcome {
 
   if record.cycle is not :chargeback { return :rejected(:no_case) }
   deadline = calendar.deadline(record.entry.date) else return :rejected(:no_deadline)
+  if not calendar.covers(deadline) { return :rejected(:past_holidays) }
 
   @cases[record.transaction] = Case(record.entry, deadline)
   @disputed_cents += record.entry.cents

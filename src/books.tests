@@ -1,5 +1,5 @@
 import ./helpers { date, january, record }
-import ./model { Model, Sample, Verdict }
+import ./model { Model, Sample, SmallDay, Verdict }
 
 fn Book.add_record(edit self, sent: Record) -> Outcome { @add(sent, Calendar(5, [])) }
 
@@ -60,6 +60,26 @@ test "a chargeback on the last possible date is rejected" {
   var book = Book(), last = record("T1", :chargeback, "R1", 100_00, 4)
   last.entry.date = date("9999-12-31")
   expect book.add_record(last) == :rejected(:no_deadline)
+  expect book.add(last, Calendar(5, [], january(29))) == :rejected(:no_deadline)
+}
+
+test "a deadline may be on the last day that the holidays cover, and no later" {
+  var book = Book()
+  sent = record("T1", :chargeback, "R1", 100_00, 4)
+  expect book.add(sent, Calendar(5, [], january(each(1, 4, 10)))) == :rejected(:past_holidays)
+  expect book.add(sent, Calendar(5, [january(6)], january(11))) == :rejected(:past_holidays)
+  expect book == Book()
+  expect book.add(sent, Calendar(5, [], january(11))) == :new_case
+}
+
+test "a case goes on as before once the holidays have run out" {
+  var book = book_with_case()
+  calendar = Calendar(5, [], january(1))
+  expect book.add(record("T2", :chargeback, "R1", 100_00, 20), calendar) == :duplicate("T1")
+  expect book.add(record("T1", :chargeback, "R2", 100_00, 20), calendar) == :rejected(:cycle_passed)
+  expect book.add(record("T1", :representment, "R2", 100_00, 12), calendar) == :voided(january(11))
+  expect book.add(record("T1", :representment, "R1", 100_00, 11), calendar) == :new_cycle
+  expect book.add(record("T1", :second_chargeback, "R1", 100_00, 20), calendar) == :new_cycle
 }
 
 fn verdict_of(outcome: Outcome) -> Verdict {
@@ -76,6 +96,16 @@ test "the book agrees with a plain list of records" (samples: List<Sample>) {
   var book = Book(), model = Model {}
   for sample in samples {
     expect verdict_of(book.add_record(sample.record())) == model.add(sample.record())
+    expect book.disputed_cents == model.disputed_cents()
+  }
+}
+
+test "it agrees too as the end of the holidays moves" (steps: List<(Sample, SmallDay?)>) {
+  var book = Book(), model = Model {}
+  for (sample, last_day) in steps {
+    model.holidays_through = last_day.map(day => january(day))
+    outcome = book.add(sample.record(), Calendar(5, [], model.holidays_through))
+    expect verdict_of(outcome) == model.add(sample.record())
     expect book.disputed_cents == model.disputed_cents()
   }
 }

@@ -3,15 +3,30 @@ import time { Date, DayNumber }
 
 pub type ResponseDays = Int where it >= 1
 
-pub type Calendar { pub readonly response_days: ResponseDays, holidays: Set<DayNumber> }
+pub type Calendar {
+  pub readonly response_days: ResponseDays,
+  holidays: Set<DayNumber>,
+  // After this day, there may be holidays that aren't listed.
+  pub readonly holidays_through: Date?,
+}
 
 const last_day = 2_932_896  // 9999-12-31
 
-pub fn Calendar.new(response_days: ResponseDays, holidays: [Date]) -> Calendar {
-  claim result.response_days == response_days
+pub fn Calendar.new(
+  response_days: ResponseDays,
+  holidays: [Date],
+  holidays_through: Date? = none,
+) -> Calendar {
+  claim result.response_days == response_days and result.holidays_through == holidays_through
   claim result.counts_weekdays_except(holidays)
 
-  Calendar { response_days, holidays: Set.of(holidays.map(holiday => holiday.day_number())) }
+  days_off = Set.of(holidays.map(holiday => holiday.day_number()))
+  Calendar { response_days, holidays: days_off, holidays_through }
+}
+
+// Whether the holidays are known up to this day, so that a deadline on it can be trusted.
+pub fn Calendar.covers(self, day: Date) -> Bool {
+  @holidays_through is not some(last) or day <= last
 }
 
 // Whether the business days are Monday to Friday, apart from these holidays.

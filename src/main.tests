@@ -282,6 +282,53 @@ test "an answer in time isn't voided once the holidays run out" with scenarios {
   })
 }
 
+test "once the holidays are extended, a file can be merged again" with scenarios {
+  with_tool(() => {
+    write_file(
+      "northbank-1",
+      header
+        + "T1,R1,CB1,10.00,2027-01-29\nT2,R2,CB1,20.00,2027-02-01\nT3,R3,CB1,30.00,2072-01-04\n",
+    )
+    reason = "its deadline is after holidays_through"
+    first = """
+      New cases: 1
+        T1  chargeback  2027-01-29  10.00  northbank  R1  northbank-1:2
+      New cycles: 0
+      Duplicates: 0
+      Voided: 0
+      Rejected: 2
+        T2  chargeback  2027-02-01  20.00  northbank  R2  northbank-1:3  {reason}
+        T3  chargeback  2072-01-04  30.00  northbank  R3  northbank-1:4  {reason}
+      Unreadable lines: 0
+      Book: 1 case, 1 open, 10.00 in dispute
+
+      """
+    expect run_command("merge book northbank-1") == CommandResult { exit_code: 1, stdout: first }
+
+    extended = example_settings
+      .replace("2027-02-12", "2027-12-31")
+      .replace(`"2027-01-18"`, `"2027-01-18", "2027-02-15"`)
+    write_file("book/settings.json", extended)
+    write_file("northbank-2", header + "T2,R2,REP,20.00,2027-02-16\nT3,R3,CB1,30.00,2027-01-04\n")
+    second = """
+      New cases: 2
+        T3  chargeback  2027-01-04  30.00  northbank  R3  northbank-2:3
+        T2  chargeback  2027-02-01  20.00  northbank  R2  northbank-1:3
+      New cycles: 1
+        T2  representment  2027-02-16  20.00  northbank  R2  northbank-2:2
+      Duplicates: 2
+        T1  chargeback  2027-01-29  10.00  northbank  R1  northbank-1:2
+        T3  chargeback  2072-01-04  30.00  northbank  R3  northbank-1:4
+      Voided: 0
+      Rejected: 0
+      Unreadable lines: 0
+      Book: 3 cases, 2 open, 40.00 in dispute
+
+      """
+    expect run_command("merge book northbank-1 northbank-2") == CommandResult { stdout: second }
+  })
+}
+
 test "a mistyped folder doesn't start a new book" with scenarios {
   with_tool(() => {
     expect run_command("merge boko PAC1") == stopped(`"boko/settings.json": no such file or folder`)

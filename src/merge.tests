@@ -7,7 +7,10 @@ import ./model { Model, Sample }
 // The book is behind a port here, so that `always` can watch it.
 shared type WatchedBook { book: Book = Book() }
 
-fn WatchedBook.add(edit self, sent: Record) -> Outcome { @book.add(sent, Calendar(5, [])) }
+fn WatchedBook.add(edit self, sent: Record) -> Outcome {
+  @book.add(sent, Calendar(5, [], date("2027-12-31")))
+}
+
 fn WatchedBook.snapshot(self) -> Book { @book }
 
 shared port Watched = WatchedBook { add, snapshot }
@@ -106,6 +109,10 @@ test "a chargeback that can't have a deadline is passed on as rejected" {
   last.entry.date = date("9999-12-31")
   expect merge_at_any_speed([[last]]).decisions
     is [Decision { outcome: :rejected(:no_deadline), .. }]
+
+  last.entry.date = date("2027-12-31")
+  expect merge_at_any_speed([[last]]).decisions
+    is [Decision { outcome: :rejected(:past_holidays), .. }]
 }
 
 data Unreadable {}

@@ -31,7 +31,11 @@ pub fn Sample.record(self) -> Record {
 
 pub type Verdict = new_case | new_cycle | duplicate | voided | rejected
 
-pub data Model { standing: List<Record> = [], voided: List<Record> = [] }
+pub data Model {
+  standing: List<Record> = [],
+  voided: List<Record> = [],
+  holidays_through: Date? = none,
+}
 
 pub fn Model.add(edit self, sent: Record) -> Verdict {
   verdict = @judge(sent)
@@ -48,7 +52,11 @@ fn Model.judge(self, sent: Record) -> Verdict {
   if (@standing + @voided).any(kept => is_resent(sent, kept)) { return :duplicate }
 
   history = @standing.filter(kept => kept.transaction == sent.transaction)
-  latest = history.last() else return if sent.cycle is :chargeback { :new_case } else { :rejected }
+  latest = history.last() else {
+    is_covered = @holidays_through is not some(last) or has_five_days(sent.entry.date, last)
+    return if sent.cycle is :chargeback and is_covered { :new_case } else { :rejected }
+  }
+
   if sent.cycle is :representment and is_late(history[0].entry.date, sent.entry.date) {
     return :voided
   }
@@ -61,6 +69,10 @@ fn Model.judge(self, sent: Record) -> Verdict {
 
 fn is_resent(sent: Record, kept: Record) -> Bool {
   sent.cycle == kept.cycle and Entry { ..sent.entry, date: kept.entry.date } == kept.entry
+}
+
+fn has_five_days(charged_back: Date, last: Date) -> Bool {
+  charged_back.through(last).count(day => day > charged_back and day.weekday() <= 5) >= 5
 }
 
 // An answer is late if five business days went by between the chargeback's day and its own.

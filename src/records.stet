@@ -48,6 +48,7 @@ pub type Outcome =
 pub table Rejection | message: Str {
   no_case           | "no chargeback came before it"
   no_deadline       | "its deadline would be after the year 9999"
+  past_holidays     | "its deadline is after holidays_through"
   cycle_passed      | "the case has already had this cycle"
   no_representment  | "no valid representment came before it"
   too_early         | "it's dated before the record that it answers"

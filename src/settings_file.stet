@@ -6,8 +6,12 @@ import ./calendar { Calendar, ResponseDays }
 import ./fields { AmountFormat, DatePattern }
 import ./records { Cycle, Id }
 
-pub data Settings { response_days: ResponseDays, holidays: List<Date>, acquirers: List<Acquirer> }
-  where has_distinct_prefixes(acquirers), "one acquirer's file_prefix begins with another's"
+pub data Settings {
+  response_days: ResponseDays,
+  holidays: List<Date>,
+  holidays_through: Date? = none,  // The last day that `holidays` covers.
+  acquirers: List<Acquirer>,
+} where has_distinct_prefixes(acquirers), "one acquirer's file_prefix begins with another's"
 
 pub Settings is Json
 
@@ -74,8 +78,9 @@ pub fn decode(contents: [u8]) -> Settings { json.decode_strict<Settings>(content
 
 pub fn Settings.calendar(self) -> Calendar {
   claim result.response_days == @response_days and result.counts_weekdays_except(@holidays)
+  claim result.holidays_through == @holidays_through
 
-  Calendar(@response_days, @holidays)
+  Calendar(@response_days, @holidays, @holidays_through)
 }
 
 // Finds who sent a file, by how the last part of its path begins.

@@ -33,6 +33,7 @@ test "whatever holidays come after the list's end, a case only opens with its tr
 
 table Mistake        | from: Str              | to: Str              | complaint: Str {
   no_days            | `"response_days": 10`  | `"response_days": 0` | "response_days"
+  unreal_date        | "2027-02-12"           | "2027-02-30"         | "holidays_through"
   misspelled         | "skip_prefixes"        | "skip_prefix"        | "skip_prefix"
   overlapping_prefix | `"rheinpay_"`          | `"north"`            | "begins with another's"
   long_separator     | `";"`                  | `";;"`               | "one ASCII character"
