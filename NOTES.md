@@ -2,11 +2,6 @@
 
 ## Open questions about the spec
 1. **When is a case open?** The spec has no record that settles a case. Here a chargeback puts its amount in dispute, a representment takes its own amount out, and a second chargeback puts its own back. A case is open while any of it is in dispute, so one that nobody answers stays open.
-2. **"Arrives after" or "dated after" the deadline?** The spec says both. Here only the representment's own date counts, so merging a file late never voids anything. But if a copy that was re-sent with a late date is merged in an earlier run than its original, the copy is voided and the original is a duplicate.
-3. **Whose reference is it?** Here a reference belongs to its acquirer, so two acquirers that happen to use the same one don't lose a chargeback. Within one acquirer, the spec is taken at its word: the same reference, cycle and amount is a duplicate even if it names another transaction.
-4. **May an answer be for more than it answers?** Here it may not, though a change in an exchange rate could cause that. All amounts are taken to be in one currency.
-5. **Is it a note, or records between two stray quotes?** In a delimited file, the two can be the same bytes. Here neither is guessed, since a wrong record can't be taken out of the book. Every line of such a row is reported, and none is merged until someone mends the file. That holds up sound records between the two quotes, and a real record whose note looks like one. If an acquirer never sends a line break in a cell, its lines could safely be read one by one.
-6. **How is a mistake put right?** The spec has no correction, so here there's none. A chargeback dated 2072 for 2027 is accepted, its corrected copy is a duplicate, and its answer is rejected as too early. The only way out is to edit book.json, and a deadline that's edited there is believed, even if it's before the chargeback.
 
 ## Rules that must always hold
 1. A re-sent record is never counted twice: one with the same acquirer reference, cycle and amount as one in the book changes nothing.
@@ -25,20 +20,25 @@
 - The team sets the number of days and the holidays. Without `holidays_through`, the list is taken to be complete.
 - Business days are Monday to Friday, apart from holidays. The chargeback's own day isn't counted, and a representment on the deadline itself is in time.
 - A case's deadline is fixed when it opens. A later change to the settings only affects new cases. A second chargeback has no deadline.
-- Duplicates are found before `holidays_through` is looked at, and it doesn't affect a case that exists. A deadline after the year 9999 is rejected for that reason instead.
+- Duplicates are found before `holidays_through` is looked at, and it doesn't affect a case that exists. A chargeback whose deadline would be after the year 9999 is rejected with that as its reason, whatever `holidays_through` is.
 - One run takes its records in order of date, then cycle, then file, then line. So several days' files can be merged together, in any order.
+- Only a representment's own date counts, so merging a file late never voids anything. The first copy that's merged stands, even a late one whose original was in time.
 - A voided representment stays in the history, so sending it again is a duplicate, even with another date. One that's in time, with another reference or amount, can still follow it.
 - A record is rejected if it skips or repeats a cycle, or is dated before what it answers, or is for more. A late representment is voided instead, if its case exists.
+- All amounts are taken to be in one currency, so an exchange rate is no reason for a larger answer.
 - A rejected record isn't kept. If it came before what it answers, merge its file again once that's in.
+- A reference belongs to its acquirer, so two acquirers may use the same one. Within one acquirer, the same reference, cycle and amount is a duplicate even if it names another transaction.
 - A case's later records may come from any acquirer, with any reference.
 - Transactions and references are printable ASCII, and are compared exactly, after spaces around them are dropped.
 - An amount is above zero, with no sign or thousands separator. A decimal one has exactly two places.
-- A bad line costs only itself, unless its quote makes a valid row with later lines. But a file that's missing, has a wrong header or matches no acquirer stops the run, and nothing is merged.
-- A quoted cell may have line breaks. But every line of a row is unreadable if one of them is a record by itself, or if a cell or two of the lines look like one. A header is wrong if it looks like a record, or has a date for a name.
+- A bad line costs only itself, unless its quote makes a valid row with later lines. But a file that's missing, has a wrong header or trailer, or matches no acquirer stops the run, and nothing is merged.
+- A quoted cell may have line breaks. But every line of a row is unreadable if one of them is a record by itself, or if a cell or two of the lines look like one. A note and records between two stray quotes can be the same bytes, so all of those lines are held back, even sound ones, until the file is mended.
+- A delimited file's header is wrong if it looks like a record, or has a date for a name.
 - Text looks like a record if it has at least two separators, and three of these: a line break, as many separators as a row, a cycle's code, an amount and a date. In cents, a number only counts as an amount along with a code, a date or a line that's as wide as a row.
 - Every fixed-width acquirer pads its records in full, by bytes. A line of exactly `line_length` is one record, whatever its unused columns hold.
 - A fixed-width header or trailer may be of any length, but is unreadable if it has more than blanks after `line_length`, or a whole record in it.
 - Records that have run together are reported as one line, and none of them is merged.
 - Without a `trailer`, an empty file is a day with no records.
-- Only a file's last trailer is checked, and only its count, against the whole file. Two records that have run together count as one.
+- Only a file's last trailer is checked, and only its count, against the whole file. Two records that have run together count as one line, so they stop the run if the trailer counts both.
+- There are no corrections: a record that's in the book stays as it was sent. A book that's edited by hand is at the team's own risk.
 - A merge waits for any other merge on the same folder.

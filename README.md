@@ -34,7 +34,7 @@ The book and the files are held in memory. A million records take about 5 second
 | `cycles` | Its codes for `chargeback`, `representment` and `second_chargeback`. |
 | `omits_last_line_ending` | Set it to true if its files end without one. Otherwise such a line is taken to be cut short, and is reported as unreadable. |
 
-**Trailers.** A fixed-width layout may have a `trailer`, such as `{"prefix": "TRL", "count": {"from": 4, "to": 9}}`. Lines with that prefix are treated as those of `skip_prefixes` are. The last line that isn't blank has to be one, with its line ending unless `omits_last_line_ending` is set. What it has in the count's columns, less the spaces around it, has to be digits, and to equal the number of lines, readable or not, that aren't blank, headers or trailers. Otherwise, even for an empty file, the run stops and no file is merged.
+**Trailers.** A fixed-width layout may have a `trailer`, such as `{"prefix": "TRL", "count": {"from": 4, "to": 9}}`. Lines with that prefix are treated as those of `skip_prefixes` are. The last line that isn't blank has to be one, with its line ending unless `omits_last_line_ending` is set. What it has in the count's columns, less the spaces around it, has to be digits, and to equal the number of lines, readable or not, that aren't blank, headers or trailers. Otherwise, even for an empty file, the run stops and no file is merged. Only the count is compared, so a file that has lost one line and gained another passes.
 
 **A delimited file that's cut short can go unnoticed,** and so can a fixed-width one with no `trailer`. That happens if it's cut at the end of a line, or with `omits_last_line_ending`, even partway along one.
 
@@ -68,8 +68,8 @@ The proofs are about calls that finish. That none panics is only tested.
 ## What's tested, or checked at run time
 - **Tested:** reading the settings, handing each record to the book, and the report's contents. The book and the report are compared with a plain model on generated records, over several days.
 - **Tested on generated notes and names:** in a valid file, each row is read exactly as it was sent, or is reported. An ordinary address doesn't hold a row up. An accent in a fixed-width line doesn't change its amount, whether it's padded by bytes or by characters.
-- **Tested on damaged files:** with stray quotes, changed bytes and damaged line endings on any lines, each record is read or its line is reported. Finding a damaged record inside a quoted cell or a header depends on what it looks like (NOTES.md), so a small piece of one can be missed. None is looked for in the unused columns of a fixed-width line of the right length. A digit that has changed to another isn't noticed, and without a `trailer`, nor is a line that's missing altogether.
+- **Tested on damaged files:** with a `trailer`, a file that's cut at any byte before that ends, or has lost any of its records, leaves the book as it was. Without one, with stray quotes, changed bytes and damaged line endings on any lines, each record is read or its line is reported. Finding a damaged record inside a quoted cell or a header depends on what it looks like (NOTES.md), so a small piece of one can be missed. None is looked for in the unused columns of a fixed-width line of the right length. A digit that has changed to another isn't noticed, and without a `trailer`, nor is a line that's missing altogether.
 - **Tested in simulation:** every record reaches the book once, in the same order whichever file is read fastest, and the total adds up after every step. Two runs at once lose nothing. A kill, a power cut or a failing disk leaves the old book or the new one.
 - **Checked on every load:** a book.json is refused and left alone if its total is wrong, two cases share a record, or a case has a cycle, a date or an amount that the rules above don't allow. Its deadlines aren't counted again.
 
-NOTES.md has the open questions about the spec, and the finer rules.
+NOTES.md has the open question about the spec, and the finer rules.
