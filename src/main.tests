@@ -236,6 +236,46 @@ test "a file that's cut short stops the whole run" with scenarios {
   })
 }
 
+test "whole files are merged, and an extra digit costs only its own line" with scenarios {
+  with_tool(() => {
+    lines: List<Text> = [
+      "HDR20270105",
+      "450T1        R1        20270104000000012550",
+      "",
+      "450T2        R2        20270104000000000600",
+      "TRL000002000000013150",
+    ]
+    write_file("PAC1", "{lines.join("\r\n")}\r\n\r\n")
+    write_file("PAC2", "HDR20270106\nTRL0\n")
+    whole = run_command("merge book PAC1 PAC2")
+    expect whole.exit_code == 0 and whole.stdout.ends_with("2 open, 131.50 in dispute\n")
+
+    write_file(
+      "PAC5",
+      """
+        HDR20270107
+        450T4        R4        20270107000000000700
+        450T5        R5        202701070000000012550
+        TRL2
+
+        """,
+    )
+    report = """
+      New cases: 1
+        T4  chargeback  2027-01-07  7.00  pacific  R4  PAC5:2
+      New cycles: 0
+      Duplicates: 0
+      Voided: 0
+      Rejected: 0
+      Unreadable lines: 1
+        PAC5:3  it has 44 bytes, and not 43
+      Book: 3 cases, 3 open, 138.50 in dispute
+
+      """
+    expect run_command("merge book PAC5") == CommandResult { exit_code: 1, stdout: report }
+  })
+}
+
 type Fate = arrives | is_garbled | is_blanked | is_lost
 
 test "a file is merged exactly when its trailer and a line for each record have arrived" (
