@@ -285,7 +285,7 @@ test "a file is merged exactly when its trailer and a line for each record have 
   ending = each("\n", "\r\n")
   var file = "HDR20270105{ending}"
   for at, fate in fates {
-    line = "450{"T{at}".pad_end(10)}{"R{at}".pad_end(10)}20270104000000000100"
+    line = "450{"P{at}".pad_end(10)}{"R{at}".pad_end(10)}20270104000000000100"
     file.add(match fate {
       :arrives => "{line}{ending}"
       :is_garbled => "?{line[1..]}{ending}"
