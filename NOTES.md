@@ -1,7 +1,7 @@
 # Notes
 
 ## Open questions about the spec
-1. **When is a case open?** The spec has no record that settles a case. Here a chargeback puts its amount in dispute, a representment takes its own amount out, and a second chargeback puts its own back. A case is open while any of it is in dispute, so one that nobody answers stays open.
+None.
 
 ## Rules that must always hold
 1. A re-sent record is never counted twice: one with the same acquirer reference, cycle and amount as one in the book changes nothing.
@@ -15,6 +15,9 @@
 9. With a trailer set, a file that's lost it, or a record's line, never changes the book.
 10. No record comes from a fixed-width line of the wrong length.
 11. No case opens with a deadline after `holidays_through`.
+12. Every cent charged back is in exactly one place: in dispute, won, or given back to the acquirer.
+13. Only `settle` wins an unanswered part, never before its deadline, and only a ruling decides a second chargeback.
+14. Settling and rulings never change whether a record is accepted, a duplicate, voided or rejected.
 
 ## Other rules
 - The team sets the number of days and the holidays. Without `holidays_through`, the list is taken to be complete.
@@ -28,6 +31,7 @@
 - All amounts are taken to be in one currency, so an exchange rate is no reason for a larger answer.
 - A rejected record isn't kept. If it came before what it answers, merge its file again once that's in.
 - A reference belongs to its acquirer, so two acquirers may use the same one. Within one acquirer, the same reference, cycle and amount is a duplicate even if it names another transaction.
+- A case's unanswered part is its chargeback, less any representment that stands. That part and a second chargeback are decided separately, and the case is open while either is in dispute.
 - A case's later records may come from any acquirer, with any reference.
 - Transactions and references are printable ASCII, and are compared exactly, after spaces around them are dropped.
 - An amount is above zero, with no sign or thousands separator. A decimal one has exactly two places.
@@ -40,5 +44,12 @@
 - Records that have run together are reported as one line, and none of them is merged.
 - Without a `trailer`, an empty file is a day with no records.
 - Only a file's last trailer is checked, and only its count, against the whole file. Two records that have run together count as one line, so they stop the run if the trailer counts both.
-- There are no corrections: a record that's in the book stays as it was sent. A book that's edited by hand is at the team's own risk.
-- A merge waits for any other merge on the same folder.
+- `settle` wins each unanswered part in dispute whose deadline is on or before its date. It refuses a date that's after every record in the book, even the voided ones. A ruling isn't a record, so its date doesn't count there.
+- A representment that's accepted on a settled case comes out of what was won, and the rest stays won. A second chargeback puts only its own amount in dispute.
+- A case that's merged after a `settle` waits for the next one, even if its deadline has passed.
+- `ruling` refuses the whole run if a transaction has no second chargeback, or has one dated after the ruling. It names the first such transaction. There's no limit on how late a ruling's date may be.
+- The ruling that was entered last stands, whatever its date. The same result again is passed over, and the opposite one overturns it.
+- What was won, taken back or ruled stays in a case's history, with its amount at the time, in the order in which it was entered.
+- A `Book:` line, or a case's first line in `show`, only gives what's won if that's above zero.
+- There are no corrections: a record that's in the book stays as it was sent, and no command undoes a `settle`. A book that's edited by hand is at the team's own risk.
+- `merge`, `settle` and `ruling` wait for each other on the same folder. Only `merge` reads the settings.
