@@ -53,6 +53,20 @@ pub fn Book.restore(edit self, transaction: Id, take case: Case) {
 
 pub fn Book.open_cases(self) -> Int { @cases.count((_, case) => case.is_open()) }
 
+// A case's unanswered part, or its second chargeback. The two are decided separately.
+pub data Part { transaction: Id, entry: Entry }
+
+pub fn Book.awaiting_settlement(self) -> List<Part> {
+  @cases.filter_map((transaction, case) => Part {
+    transaction,
+    entry: try case.awaiting_settlement(),
+  })
+}
+
+pub fn Book.awaiting_ruling(self) -> List<Part> {
+  @cases.filter_map((transaction, case) => Part { transaction, entry: try case.awaiting_ruling() })
+}
+
 spec fn Book.has_original_of(self, record: Record) -> Bool {
   any _, case in @cases { case.has_original_of(record) }
 }

@@ -1,7 +1,7 @@
 // One card transaction's dispute, and the rules for its cycles.
 import json { Json }
 import time { Date }
-import ./records { Cycle, Entry, Outcome, Record, RecordKey, Rejection }
+import ./records { Cents, Cycle, Entry, Outcome, Record, RecordKey, Rejection }
 
 pub type Case {
   pub readonly chargeback: Entry,
@@ -43,6 +43,17 @@ pub fn Case.disputed_cents(self) -> Int {
 }
 
 pub fn Case.is_open(self) -> Bool { @disputed_cents() > 0 }
+
+fn Case.unanswered_cents(self) -> Int { @chargeback.cents - (@representment?.cents else 0) }
+
+// Returns the unanswered part if it's in dispute, as the chargeback with that amount, dated at the
+// deadline.
+pub fn Case.awaiting_settlement(self) -> Entry? {
+  Entry { ..@chargeback, cents: try Cents.of(@unanswered_cents()), date: @deadline }
+}
+
+// Returns the second chargeback if it's in dispute.
+pub fn Case.awaiting_ruling(self) -> Entry? { @second_chargeback }
 
 // Whether `record` repeats one in the case's history, even a voided one.
 pub spec fn Case.has_original_of(self, record: Record) -> Bool {

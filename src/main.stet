@@ -16,6 +16,7 @@ import ./trailers { BadTrailer }
 // Merges acquirers' chargeback files into one case book. FOLDER has settings.json and the book.
 type Command =
   | merge(folder: cli.File, files: Files)  // add the files' records to the book, and print a report
+  | due(folder: cli.File)                  // list what's awaiting settlement or a ruling
   // print these cases' histories, or all of them
   | show(folder: cli.File, transactions: List<Text>)
 
@@ -44,6 +45,10 @@ fn load_book(folder: Path) -> Book? {
   book_file.decode(contents) catch e {
     fail Problem { message: "book.json is damaged: {e.reason}" }
   }
+}
+
+fn load_existing_book(folder: Path) -> Book {
+  load_book(folder) else fail Problem { message: "there's no book.json in that folder" }
 }
 
 fn read_feed(file: cli.File, settings: Settings) -> feeds.Feed {
@@ -106,9 +111,14 @@ fn merge_files(folder: Path, files: [cli.File]) -> u8 {
   if needs_attention(merged) { 1 } else { 0 }
 }
 
-// This needs no lock, since a merge replaces the book in one step.
+// This and `show_cases` need no lock, since the book is replaced in one step.
+fn list_due(folder: Path) -> u8 {
+  io.write_stdout(report.of_due(load_existing_book(folder)))
+  0
+}
+
 fn show_cases(folder: Path, transactions: [Text]) -> u8 {
-  book = load_book(folder) else fail Problem { message: "there's no book.json in that folder" }
+  book = load_existing_book(folder)
   if transactions.is_empty() {
     io.with_stdout(print => {
       for transaction, case in book.cases { print(report.of_case(transaction, case)) }
@@ -133,6 +143,7 @@ fn show_cases(folder: Path, transactions: [Text]) -> u8 {
 fn run(command: Command) -> u8 {
   match command {
     :merge(folder, files) => merge_files(folder.path(), files)
+    :due(folder) => list_due(folder.path())
     :show(folder, transactions) => show_cases(folder.path(), transactions)
   }
 }

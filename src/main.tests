@@ -406,6 +406,58 @@ test "whatever fails, the book is the old one or the new one" with scenarios {
   })
 }
 
+// Five cases, as they were saved before anything could be won.
+const old_book: [u8] = embed "../test/old_book.json"
+
+fn with_old_book(scene: fn()) {
+  with_tool(() => {
+    write_file("book/book.json", old_book)
+    scene()
+  })
+}
+
+test "due lists both parts of each case, and changes nothing" with scenarios {
+  with_old_book(() => {
+    report = """
+      Awaiting settlement: 4
+        T1   2027-01-19  125.50  northbank  R1
+        T10  2027-01-20   50.00  northbank  R10
+        T2   2027-01-20   40.00  northbank  R2
+        T4   2027-01-21   20.00  northbank  R4
+      Awaiting a ruling: 2
+        T3  2027-01-14  30.00  northbank  R3
+        T2  2027-01-15  45.00  rheinpay   X2
+      Book: 5 cases, 5 open, 310.50 in dispute
+
+      """
+    expect run_command("due book") == CommandResult { stdout: report }
+    expect read_file("book/book.json") == old_book.utf8()
+  })
+}
+
+test "due gives its headings even if nothing is due" with scenarios {
+  with_tool(() => {
+    write_file("book/book.json", `{"disputed_cents":"0","cases":{}}`)
+    report =
+      "Awaiting settlement: 0\nAwaiting a ruling: 0\nBook: 0 cases, 0 open, 0.00 in dispute\n"
+    expect run_command("due book") == CommandResult { stdout: report }
+  })
+}
+
+test "only merge starts a book, and nothing uses a damaged one" with scenarios {
+  command = "due book"
+  with_tool(() => {
+    expect run_command(command) == stopped("there's no book.json in that folder")
+    expect read_file("book/book.json") is none
+
+    damaged = old_book.replace("31050", "31051")
+    write_file("book/book.json", damaged)
+    expect run_command(command)
+      == stopped("book.json is damaged: the total isn't the sum of the open cases")
+    expect read_file("book/book.json") == damaged.utf8()
+  })
+}
+
 // The model's calendar, with acquirers a and b.
 fn model_settings() -> Text {
   layout = """

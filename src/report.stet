@@ -1,7 +1,7 @@
 // The text that people read.
 import time { Date }
 import unicode
-import ./books { Book }
+import ./books { Book, Part }
 import ./cases { Case }
 import ./fields { format_cents }
 import ./merge { Decision, Merged }
@@ -32,7 +32,7 @@ pub fn of_merge(merged: Merged, file_names: [Text], book: Book) -> Text {
       decision_row(decision, file_names[decision.file])
     })
 
-    add_section(edit report, section.title, rows)
+    report.add(titled_table(section.title, rows, [:left, :left, :left, :right]))
   }
 
   var unreadable = List<List<Text>>()
@@ -42,7 +42,7 @@ pub fn of_merge(merged: Merged, file_names: [Text], book: Book) -> Text {
     }
   }
 
-  add_section(edit report, "Unreadable lines", unreadable)
+  report.add(titled_table("Unreadable lines", unreadable, []))
   report + summary(book)
 }
 
@@ -64,8 +64,21 @@ fn decision_row(decision: Decision, file_name: Str) -> List<Text> {
   row
 }
 
-fn add_section(edit report: Text, title: Str, rows: [List<Text>]) {
-  report.add("{title}: {rows.size}\n{indented_table(rows, [:left, :left, :left, :right])}")
+fn titled_table(title: Str, rows: [List<Text>], alignments: [unicode.Align]) -> Text {
+  "{title}: {rows.size}\n{indented_table(rows, alignments)}"
+}
+
+// Lists everything that's in dispute.
+pub fn of_due(book: Book) -> Text {
+  parts_table("Awaiting settlement", book.awaiting_settlement())
+    + parts_table("Awaiting a ruling", book.awaiting_ruling())
+    + summary(book)
+}
+
+fn parts_table(title: Str, take parts: List<Part>) -> Text {
+  parts.sort_by(part => (part.entry.date, part.transaction[..]))
+  rows = parts.map(part => entry_row(part.transaction, part.entry))
+  titled_table(title, rows, [:left, :left, :right])
 }
 
 // Gives a case's state, and its whole history in order of date.
@@ -89,8 +102,10 @@ pub fn of_case(transaction: Id, case: Case) -> Text {
   "{transaction}: {state}, deadline {case.deadline}\n{indented_table(rows, [:left, :left, :right])}"
 }
 
-fn entry_cells(cycle: Cycle, entry: Entry) -> List<Text> {
-  [cycle.title, "{entry.date}", format_cents(entry.cents), entry.acquirer, entry.reference]
+fn entry_cells(cycle: Cycle, entry: Entry) -> List<Text> { entry_row(cycle.title, entry) }
+
+fn entry_row(label: Str, entry: Entry) -> List<Text> {
+  [label, "{entry.date}", format_cents(entry.cents), entry.acquirer, entry.reference]
 }
 
 const length_band = 200  // In bytes. The rows of any ordinary table are all in the first band.

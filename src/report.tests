@@ -66,3 +66,24 @@ test "a row's size depends on its own cells, and not on the others'" (lengths: L
     expect row.words().has(references[at]) and row.size <= references[at].size + 300
   }
 }
+
+test "parts go by date, and then by transaction, byte by byte" {
+  var book = Book()
+  for id in ["a", "T2", "T10", "T1", "B"] {
+    _ = book.add(record(id, :chargeback, id, 1_00, 5), Calendar(5, []))
+  }
+
+  _ = book.add(record("z", :chargeback, "z", 10_00, 4), Calendar(5, []))
+  expect of_due(book) == """
+    Awaiting settlement: 6
+      z    2027-01-11  10.00  north  z
+      B    2027-01-12   1.00  north  B
+      T1   2027-01-12   1.00  north  T1
+      T10  2027-01-12   1.00  north  T10
+      T2   2027-01-12   1.00  north  T2
+      a    2027-01-12   1.00  north  a
+    Awaiting a ruling: 0
+    Book: 6 cases, 6 open, 15.00 in dispute
+
+    """
+}
