@@ -53,6 +53,8 @@ pub fn Book.restore(edit self, transaction: Id, take case: Case) {
 
 pub fn Book.open_cases(self) -> Int { @cases.count((_, case) => case.is_open()) }
 
+pub fn Book.won_cents(self) -> i128 { maps.sum(@cases, case => case.won_cents()) }
+
 // A case's unanswered part, or its second chargeback. The two are decided separately.
 pub data Part { transaction: Id, entry: Entry }
 
@@ -95,7 +97,11 @@ pub fn Book.add(edit self, record: Record, calendar: Calendar) -> Outcome {
 
   // What a new record does to its own case.
   claim result is :duplicate(_) or match (old @cases).get(record.transaction) {
-    some(was) => (result is :new_cycle) == was.awaits(record.cycle, record.entry)
+    some(was) => (result is :new_cycle | :taken_back) == was.awaits(record.cycle, record.entry)
+      and (result is :taken_back)
+        == (was.awaits(record.cycle, record.entry)
+          and record.cycle is :representment
+          and was.is_settled())
       and (result is :voided(_))
         == (record.cycle is :representment and record.entry.date > was.deadline)
     none => if record.cycle is :chargeback
@@ -118,7 +124,7 @@ pub fn Book.add(edit self, record: Record, calendar: Calendar) -> Outcome {
   // A later record is kept in its case exactly as it was sent, and nothing else there changes.
   claim if (old @cases).get(record.transaction) is some(was) {
     @cases.get(record.transaction) is some(case) and match result {
-      :new_cycle => case.is_moved_on(was, record.cycle, record.entry)
+      :new_cycle | :taken_back => case.is_moved_on(was, record.cycle, record.entry)
       :voided(deadline) => deadline == was.deadline and case.has_just_voided(was, record.entry)
       :duplicate(_) | :rejected(_) => case == was
       :new_case => false
@@ -132,7 +138,7 @@ pub fn Book.add(edit self, record: Record, calendar: Calendar) -> Outcome {
     } else {
       record.entry.cents
     }
-    :duplicate(_) | :voided(_) | :rejected(_) => 0
+    :taken_back | :duplicate(_) | :voided(_) | :rejected(_) => 0
   }
 
   key = record.key()
@@ -159,6 +165,24 @@ fn Book.open_case(edit self, record: Record, calendar: Calendar) -> Outcome {
   @disputed_cents += record.entry.cents
   @filed_under[record.key()] = record.transaction
   :new_case
+}
+
+// No record is as late as the day that was to be settled, so its files can't be in.
+pub data FilesNotIn { latest_record: Date? }
+
+// Wins each unanswered part in dispute whose deadline is on or before `date`, and returns them.
+pub fn Book.settle(edit self, date: Date) -> List<Part> {
+  latest_record = @cases.map((_, case) => case.latest_date()).max()
+  if latest_record is not some(latest) or latest < date { fail FilesNotIn { latest_record } }
+
+  var won = List<Part>()
+  for transaction, edit case in @cases {
+    entry = case.settle(date) else continue
+    @disputed_cents -= entry.cents
+    won.push(Part { transaction, entry })
+  }
+
+  won
 }
 
 // Nobody is charged twice: once the book has taken a record, sending it again changes nothing, even

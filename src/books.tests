@@ -1,5 +1,7 @@
+import ./book_file
 import ./helpers { date, january, record }
-import ./model { Model, Sample, SmallDay, Verdict }
+import ./model { Model, Sample, SmallDay, Step, Verdict }
+import ./records { Cycle }
 
 fn Book.add_record(edit self, sent: Record) -> Outcome { @add(sent, Calendar(5, [])) }
 
@@ -54,6 +56,10 @@ test "the largest amounts add up" {
   }
 
   expect book.disputed_cents == i128(Int.max_value()) * 3
+
+  _ = book.add_record(record("A", :representment, "A", 1, 12))
+  _ = book.settle(january(12))
+  expect book.disputed_cents == 0 and book.won_cents() == i128(Int.max_value()) * 3
 }
 
 test "a chargeback on the last possible date is rejected" {
@@ -82,10 +88,25 @@ test "a case goes on as before once the holidays have run out" {
   expect book.add(record("T1", :second_chargeback, "R1", 100_00, 20), calendar) == :new_cycle
 }
 
+test "a day that no record has reached can't be settled, and a voided record counts" {
+  var book = Book()
+  expect book.settle(january(11)) fails FilesNotIn { latest_record: none }
+
+  book = book_with_case()
+  expect book.settle(january(11)) fails FilesNotIn { latest_record: january(4) }
+  expect book == book_with_case()
+
+  expect book.add_record(record("T1", :representment, "R1", 100_00, 13)) is :voided(_)
+  expect book.add_record(record("T1", :representment, "R2", 100_00, 12)) is :voided(_)
+  expect book.settle(january(14)) fails FilesNotIn { latest_record: january(13) }
+  expect book.settle(january(13)).map(part => part.transaction) == ["T1"]
+  expect book.disputed_cents == 0 and book.won_cents() == 100_00 and book.open_cases() == 0
+}
+
 fn verdict_of(outcome: Outcome) -> Verdict {
   match outcome {
     :new_case => :new_case
-    :new_cycle => :new_cycle
+    :new_cycle | :taken_back => :new_cycle
     :duplicate(_) => :duplicate
     :voided(_) => :voided
     :rejected(_) => :rejected
@@ -107,5 +128,42 @@ test "it agrees too as the end of the holidays moves" (steps: List<(Sample, Smal
     outcome = book.add(sample.record(), Calendar(5, [], model.holidays_through))
     expect verdict_of(outcome) == model.add(sample.record())
     expect book.disputed_cents == model.disputed_cents()
+  }
+}
+
+fn amounts(parts: [Part]) -> List<(Id, Int)> {
+  parts.map(part => (part.transaction, Int(part.entry.cents)))
+}
+
+// Case a is a fair way along, so that the steps after these often have something to decide.
+fn first_steps() -> List<Step> {
+  cycles = Cycle.all.first_items(each(1..=3))
+  cycles.map(cycle => :merge(Sample {
+    transaction: :a,
+    acquirer: :a,
+    reference: :a,
+    cycle,
+    cents: 4 - cycle.step,
+    day: 3 + cycle.step,
+  }))
+}
+
+test "it agrees too as cases are decided, which changes no record's verdict" (steps: List<Step>) {
+  var book = Book(), undecided = Book(), model = Model {}
+  for step in first_steps() + steps {
+    match step {
+      :merge(sample) => {
+        verdict = verdict_of(book.add_record(sample.record()))
+        expect verdict == model.add(sample.record())
+        expect verdict == verdict_of(undecided.add_record(sample.record()))
+      }
+      :settle(day) => {
+        won = some(amounts(book.settle(january(day)))) catch _ { none }
+        expect won == model.settle(january(day))
+      }
+    }
+
+    expect book.disputed_cents == model.disputed_cents() and book.won_cents() == model.won_cents()
+    expect book_file.decode(book_file.encode(book)) == book
   }
 }

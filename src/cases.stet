@@ -1,7 +1,15 @@
-// One card transaction's dispute, and the rules for its cycles.
+// One card transaction's dispute, and the rules for its cycles and for how it's decided.
 import json { Json }
 import time { Date }
 import ./records { Cents, Cycle, Entry, Outcome, Record, RecordKey, Rejection }
+
+pub table EventKind | title: Str {
+  won               | "won"
+  taken_back        | "taken back"
+}
+
+// Something that decided a part of a case, with the amount at the time.
+pub data Event { kind: EventKind, date: Date, cents: Cents }
 
 pub type Case {
   pub readonly chargeback: Entry,
@@ -9,6 +17,7 @@ pub type Case {
   pub readonly representment: Entry? = none,
   pub readonly second_chargeback: Entry? = none,
   pub readonly voided: List<Entry> = [],  // Representments that were late.
+  pub readonly events: List<Event> = [],  // In the order in which they happened.
 }
   // A representment only stands if it was in time, and only a late one is voided.
   claim if @representment is some(answer) {
@@ -21,12 +30,32 @@ pub type Case {
     @representment is some(answer) and second.date >= answer.date and second.cents <= answer.cents
   }
 
+  // A case is settled at most once, and not before its deadline. A representment that comes after
+  // that is the very next event, since there can't be a second chargeback yet.
+  claim @events.count(event => event.kind is :won) <= 1
+  claim every at, event in @events {
+    match event.kind {
+      :won => event.date >= @deadline
+        and event.cents
+          == if @events.get(1)?.kind == :taken_back {
+            @chargeback.cents
+          } else {
+            @chargeback.cents - (@representment?.cents else 0)
+          }
+      :taken_back => at == 1
+        and @events[0].kind is :won
+        and @representment is some(answer)
+        and event.date == answer.date
+        and event.cents == answer.cents
+    }
+  }
+
 pub Case is Json
 
 pub fn Case.new(chargeback: Entry, deadline: Date) -> Case {
   claim result.chargeback == chargeback and result.deadline == deadline
   claim result.representment is none and result.second_chargeback is none
-  claim result.voided.is_empty()
+  claim result.voided.is_empty() and result.events.is_empty()
 
   Case { chargeback, deadline }
 }
@@ -39,21 +68,35 @@ pub fn Case.cycle(self) -> Cycle {
 pub fn Case.disputed_cents(self) -> Int {
   claim 0 <= result <= @chargeback.cents
 
-  @chargeback.cents - (@representment?.cents else 0) + (@second_chargeback?.cents else 0)
+  (if @is_settled() { 0 } else { @unanswered_cents() }) + (@second_chargeback?.cents else 0)
+}
+
+pub fn Case.won_cents(self) -> Int {
+  if @is_settled() { @unanswered_cents() } else { 0 }
 }
 
 pub fn Case.is_open(self) -> Bool { @disputed_cents() > 0 }
 
 fn Case.unanswered_cents(self) -> Int { @chargeback.cents - (@representment?.cents else 0) }
 
+pub fn Case.is_settled(self) -> Bool { @events.any(event => event.kind is :won) }
+
 // Returns the unanswered part if it's in dispute, as the chargeback with that amount, dated at the
 // deadline.
 pub fn Case.awaiting_settlement(self) -> Entry? {
+  if @is_settled() { return none }
   Entry { ..@chargeback, cents: try Cents.of(@unanswered_cents()), date: @deadline }
 }
 
 // Returns the second chargeback if it's in dispute.
 pub fn Case.awaiting_ruling(self) -> Entry? { @second_chargeback }
+
+// The date of the case's latest record, even a voided one.
+pub fn Case.latest_date(self) -> Date {
+  var latest = (@second_chargeback else @representment else @chargeback).date
+  for late in @voided { latest = max(latest, late.date) }
+  latest
+}
 
 // Whether `record` repeats one in the case's history, even a voided one.
 pub spec fn Case.has_original_of(self, record: Record) -> Bool {
@@ -89,7 +132,8 @@ pub spec fn Case.continues(self, earlier: Case) -> Bool {
     and @deadline == earlier.deadline
     and (earlier.representment is none or @representment == earlier.representment)
     and (earlier.second_chargeback is none or @second_chargeback == earlier.second_chargeback)
-    and every late in earlier.voided { @voided.has(late) }
+    and (every late in earlier.voided { @voided.has(late) })
+    and @events.first_items(earlier.events.size) == earlier.events
 }
 
 // Whether this record is a fair next step for the case.
@@ -103,11 +147,18 @@ pub spec fn Case.awaits(self, cycle: Cycle, entry: Entry) -> Bool {
   }
 }
 
-// Whether this case is `earlier` with `entry` standing as this cycle, and no other change.
+// Whether this case is `earlier` with `entry` standing as this cycle, and no other change but what
+// a representment takes back.
 pub spec fn Case.is_moved_on(self, earlier: Case, cycle: Cycle, entry: Entry) -> Bool {
   @chargeback == earlier.chargeback
     and @deadline == earlier.deadline
     and @voided == earlier.voided
+    and @events
+      == if cycle is :representment and earlier.is_settled() {
+        earlier.events + [Event { kind: :taken_back, date: entry.date, cents: entry.cents }]
+      } else {
+        earlier.events
+      }
     and match cycle {
       :chargeback => false
       :representment => @representment == entry and @second_chargeback is none
@@ -122,15 +173,17 @@ pub spec fn Case.has_just_voided(self, earlier: Case, entry: Entry) -> Bool {
     and @voided == earlier.voided + [entry]
     and @representment == earlier.representment
     and @second_chargeback == earlier.second_chargeback
+    and @events == earlier.events
 }
 
 // Takes a record that's known not to be a duplicate.
 pub fn Case.add(edit self, cycle: Cycle, entry: Entry) -> Outcome {
   claim @continues(old self)
-  claim (result is :new_cycle) == (old self).awaits(cycle, entry)
+  claim (result is :new_cycle | :taken_back) == (old self).awaits(cycle, entry)
   claim (result is :voided(_)) == (cycle is :representment and entry.date > @deadline)
   claim match result {
-    :new_cycle => @cycle() == cycle
+    :new_cycle | :taken_back => @cycle() == cycle
+      and (result is :taken_back) == (cycle is :representment and (old self).is_settled())
       and cycle.step == (old self).cycle().step + 1
       and @is_moved_on(old self, cycle, entry)
     :voided(deadline) => deadline == @deadline and @has_just_voided(old self, entry)
@@ -147,7 +200,12 @@ pub fn Case.add(edit self, cycle: Cycle, entry: Entry) -> Outcome {
 
   if cycle is :representment {
     if check_answer(entry, @chargeback) is some(reason) { return :rejected(reason) }
+    is_settled = @is_settled()
     @representment = entry
+    if is_settled {
+      @events.push(Event { kind: :taken_back, date: entry.date, cents: entry.cents })
+      return :taken_back
+    }
   } else {
     representment = @representment else return :rejected(:no_representment)
     if check_answer(entry, representment) is some(reason) { return :rejected(reason) }
@@ -155,6 +213,15 @@ pub fn Case.add(edit self, cycle: Cycle, entry: Entry) -> Outcome {
   }
 
   :new_cycle
+}
+
+// Wins the unanswered part, if it's in dispute and `date` has reached its deadline, and returns it.
+pub fn Case.settle(edit self, date: Date) -> Entry? {
+  if date < @deadline { return none }
+
+  part = try @awaiting_settlement()
+  @events.push(Event { kind: :won, date, cents: part.cents })
+  part
 }
 
 // Returns the reason why `answer` can't follow `answered`, if there is one.

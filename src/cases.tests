@@ -48,3 +48,42 @@ test "an answer can't be earlier or larger than what it answers" {
   expect case.add(:second_chargeback, entry("R1", 60_00, 5)) == :rejected(:too_early)
   expect case.add(:second_chargeback, entry("R1", 60_01, 7)) == :rejected(:too_large)
 }
+
+test "an unanswered part is won once, and not before its deadline" {
+  var case = charged_back()
+  expect case.settle(january(10)) is none and case == charged_back()
+  expect case.settle(january(each(11, 29))) == entry("R1", 100_00, 11)
+  expect not case.is_open() and case.won_cents() == 100_00
+  expect case.settle(january(30)) is none and case.events.size == 1
+}
+
+test "a case that's answered in full has nothing to settle" {
+  var case = charged_back()
+  _ = case.add(:representment, entry("R1", 100_00, 5))
+  expect case.settle(january(11)) is none and case.events.is_empty()
+}
+
+test "a representment on a settled case comes out of what was won" {
+  var case = charged_back()
+  cents = each(30_00, 100_00)
+  _ = case.settle(january(12))
+  expect case.add(:representment, entry("R1", cents, 12)) == :voided(january(11))
+  expect case.add(:representment, entry("R2", 100_01, 11)) == :rejected(:too_large)
+  expect case.won_cents() == 100_00
+
+  expect case.add(:representment, entry("R2", cents, 11)) == :taken_back
+  expect case.disputed_cents() == 0 and case.won_cents() == 100_00 - cents
+  expect case.events == [
+    Event { kind: :won, date: january(12), cents: 100_00 },
+    Event { kind: :taken_back, date: january(11), cents },
+  ]
+}
+
+test "settling never decides a second chargeback, whichever comes first" {
+  var case = charged_back()
+  _ = case.add(:representment, entry("R1", 60_00, 5))
+  if each(true, false) { _ = case.settle(january(11)) }
+  expect case.add(:second_chargeback, entry("R1", 25_00, 6)) == :new_cycle
+  _ = case.settle(january(29))
+  expect case.disputed_cents() == 25_00 and case.won_cents() == 40_00
+}

@@ -11,9 +11,11 @@ fn WatchedBook.add(edit self, sent: Record) -> Outcome {
   @book.add(sent, Calendar(5, [], date("2027-12-31")))
 }
 
+fn WatchedBook.settle(edit self, day: Date) fails books.FilesNotIn { _ = @book.settle(day) }
+
 fn WatchedBook.snapshot(self) -> Book { @book }
 
-shared port Watched = WatchedBook { add, snapshot }
+shared port Watched = WatchedBook { add, settle, snapshot }
 
 with Watched = WatchedBook {}
 
@@ -54,6 +56,21 @@ test "the total always adds up, and the fastest reader gains nothing" {
   expect merged.decisions.map(decision => decision.outcome)
     is [:new_case, :duplicate(_), :new_case, :new_cycle, :new_cycle, :voided(_)]
   expect Watched.snapshot().disputed_cents == 1200
+}
+
+test "the total adds up too as late files reach a settled case" {
+  _ = merge_at_any_speed([
+    [record("T1", :chargeback, "R1", 500, 4), record("T2", :chargeback, "R2", 900, 11)],
+  ])
+  Watched.settle(date("2027-01-11"))
+
+  files: List<List<Record>> = [
+    [record("T1", :second_chargeback, "R1", 200, 12)],
+    [record("T1", :representment, "R1", 300, 11)],
+  ]
+  merged = always(total_is_sum_of_open_cases, () => simulate(() => merge_at_any_speed(files)))
+  expect merged.decisions.map(decision => decision.outcome) == [:taken_back, :new_cycle]
+  expect Watched.snapshot().disputed_cents == 1100 and Watched.snapshot().won_cents() == 200
 }
 
 fn records_of(files: [List<Sample>]) -> List<List<Record>> {

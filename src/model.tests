@@ -2,7 +2,7 @@
 // five business days, with no holidays.
 import time { Date }
 import ./helpers { january }
-import ./records { Cycle, Entry, Record }
+import ./records { Cycle, Entry, Id, Record }
 
 pub type Name = a | b
 pub type SmallCents = Int where 1 <= it <= 3
@@ -29,23 +29,53 @@ pub fn Sample.record(self) -> Record {
   Record { transaction: @transaction.name, cycle: @cycle, entry }
 }
 
+pub type Step = merge(Sample) | settle(SmallDay)
+
 pub type Verdict = new_case | new_cycle | duplicate | voided | rejected
 
 pub data Model {
   standing: List<Record> = [],
   voided: List<Record> = [],
   holidays_through: Date? = none,
+  won_by_settling: Map<Id, Int> = Map(),
 }
 
 pub fn Model.add(edit self, sent: Record) -> Verdict {
   verdict = @judge(sent)
   if verdict is :new_case | :new_cycle { @standing.push(sent) }
   if verdict is :voided { @voided.push(sent) }
+  if verdict is :new_cycle and sent.cycle is :representment {
+    if edit @won_by_settling.get(sent.transaction) is some(won) { won -= sent.entry.cents }
+  }
+
   verdict
 }
 
 pub fn Model.disputed_cents(self) -> Int {
   @standing.sum(kept => kept.entry.cents * if kept.cycle is :representment { -1 } else { 1 })
+    - @won_cents()
+}
+
+pub fn Model.won_cents(self) -> Int { @won_by_settling.values().sum() }
+
+// Returns each transaction that's won and its amount, or none if the date is refused.
+pub fn Model.settle(edit self, date: Date) -> List<(Id, Int)>? {
+  if (@standing + @voided).all(kept => kept.entry.date < date) { return none }
+
+  var won = List<(Id, Int)>()
+  for Record { transaction, entry, .. } in @standing.filter(kept => kept.cycle is :chargeback) {
+    cents = entry.cents - (@standing_entry(transaction, :representment)?.cents else 0)
+    if cents > 0 and has_five_days(entry.date, date) and not @won_by_settling.has(transaction) {
+      @won_by_settling[transaction] = cents
+      won.push((transaction, cents))
+    }
+  }
+
+  won
+}
+
+fn Model.standing_entry(self, transaction: Id, cycle: Cycle) -> Entry? {
+  @standing.first_where(kept => kept.transaction == transaction and kept.cycle == cycle)?.entry
 }
 
 fn Model.judge(self, sent: Record) -> Verdict {

@@ -41,6 +41,7 @@ pub fn Record.key(self) -> RecordKey { @entry.key(@cycle) }
 pub type Outcome =
   | new_case
   | new_cycle
+  | taken_back  // A new cycle too: a representment that comes out of what its case had won.
   | duplicate(original_transaction: Id)
   | voided(deadline: Date)
   | rejected(Rejection)

@@ -18,6 +18,7 @@ table Section | title: Str {
 table section_of(outcome: Outcome) -> Section {
   :new_case     => :new_cases
   :new_cycle    => :new_cycles
+  :taken_back   => :new_cycles
   :duplicate(_) => :duplicates
   :voided(_)    => :voided
   :rejected(_)  => :rejected
@@ -54,6 +55,7 @@ fn decision_row(decision: Decision, file_name: Str) -> List<Text> {
 
   match decision.outcome {
     :new_case | :new_cycle => {}
+    :taken_back => row.push("taken back from what was won")
     :duplicate(original) => if original != record.transaction {
       row.push("first sent for {original}")
     }
