@@ -3,8 +3,9 @@ import cli
 import io
 import json
 import system
+import time { Date }
 import ./book_file
-import ./books { Book }
+import ./books { Book, FilesNotIn }
 import ./delimited { BadHeader }
 import ./feeds
 import ./merge { Merged }
@@ -16,7 +17,9 @@ import ./trailers { BadTrailer }
 // Merges acquirers' chargeback files into one case book. FOLDER has settings.json and the book.
 type Command =
   | merge(folder: cli.File, files: Files)  // add the files' records to the book, and print a report
-  | due(folder: cli.File)                  // list what's awaiting settlement or a ruling
+  // win each unanswered part with a deadline up to DATE, the last day whose files are all in
+  | settle(folder: cli.File, date: Date)
+  | due(folder: cli.File)  // list what's awaiting settlement or a ruling
   // print these cases' histories, or all of them
   | show(folder: cli.File, transactions: List<Text>)
 
@@ -24,8 +27,8 @@ Command is cli.Cli
 
 type Files = List<cli.File> where it.size > 0
 
-// No other command changes a file.
-claim never uses files except [files.read, merge_files]
+// Nothing else changes a file.
+claim never uses files except [files.read, merge_files, change_book]
 
 // A reason to stop, in words for the user.
 data Problem { message: Text }
@@ -72,6 +75,12 @@ fn needs_attention(merged: Merged) -> Bool {
     or merged.bad_lines.any(lines => not lines.is_empty())
 }
 
+fn print_before_saving(text: Str) {
+  io.write_stdout(text) catch e {
+    fail Problem { message: "the report was lost, so the book is unchanged: {e}" }
+  }
+}
+
 fn merge_files(folder: Path, files: [cli.File]) -> u8 {
   // Once the book is saved, these records are duplicates, so a lost report couldn't be made again.
   claim before io.save(_, _, _) { io.write_stdout returned _ }
@@ -100,15 +109,40 @@ fn merge_files(folder: Path, files: [cli.File]) -> u8 {
     record => book.add(record, calendar),
   )
 
-  io.write_stdout(report.of_merge(merged, files.map(file => copy file.text()), book)) catch e {
-    fail Problem { message: "the report was lost, so the book is unchanged: {e}" }
-  }
-
+  print_before_saving(report.of_merge(merged, files.map(file => copy file.text()), book))
   io.save("{folder}/book.json", book_file.encode(book)) catch e {
     fail Problem { message: "the book may not be saved, so merge these files again: {e}" }
   }
 
   if needs_attention(merged) { 1 } else { 0 }
+}
+
+// Changes a book that exists, as carefully as a merge does. `change` returns the report.
+fn change_book<E>(folder: Path, change: fn(edit Book) -> Text fails E) {
+  _lock = io.lock("{folder}/")
+  var book = load_existing_book(folder)
+
+  print_before_saving(change(edit book))
+  io.save("{folder}/book.json", book_file.encode(book)) catch e {
+    fail Problem { message: "the book may not be saved, so run this command again: {e}" }
+  }
+}
+
+fn settle_cases(folder: Path, date: Date) -> u8 {
+  change_book(folder, (edit book) => {
+    won = book.settle(date) catch FilesNotIn { latest_record } {
+      reason = match latest_record {
+        some(latest) => "the book's latest record is dated {latest}"
+        none => "the book has no records"
+      }
+
+      fail Problem { message: "the files for {date} can't be in: {reason}" }
+    }
+
+    report.of_settlement(won, book)
+  })
+
+  0
 }
 
 // This and `show_cases` need no lock, since the book is replaced in one step.
@@ -143,6 +177,7 @@ fn show_cases(folder: Path, transactions: [Text]) -> u8 {
 fn run(command: Command) -> u8 {
   match command {
     :merge(folder, files) => merge_files(folder.path(), files)
+    :settle(folder, date) => settle_cases(folder.path(), date)
     :due(folder) => list_due(folder.path())
     :show(folder, transactions) => show_cases(folder.path(), transactions)
   }

@@ -444,8 +444,141 @@ test "due gives its headings even if nothing is due" with scenarios {
   })
 }
 
+test "settle wins what's past its deadline, once" with scenarios {
+  with_old_book(() => {
+    expect run_command("settle book 2027-01-18")
+      == CommandResult { stdout: "Won: 0\nBook: 5 cases, 5 open, 310.50 in dispute\n" }
+
+    totals = "Book: 5 cases, 3 open, 95.00 in dispute, 215.50 won\n"
+    won = """
+      Won: 3
+        T1   2027-01-19  125.50  northbank  R1
+        T10  2027-01-20   50.00  northbank  R10
+        T2   2027-01-20   40.00  northbank  R2
+
+      """
+    expect run_command("settle book 2027-01-20") == CommandResult { stdout: won + totals }
+    expect run_command("settle book 2027-01-20") == CommandResult { stdout: "Won: 0\n{totals}" }
+
+    due = """
+      Awaiting settlement: 1
+        T4  2027-01-21  20.00  northbank  R4
+      Awaiting a ruling: 2
+        T3  2027-01-14  30.00  northbank  R3
+        T2  2027-01-15  45.00  rheinpay   X2
+
+      """
+    expect run_command("due book") == CommandResult { stdout: due + totals }
+  })
+}
+
+test "settle refuses a date that's after every record" with scenarios {
+  with_old_book(() => {
+    expect run_command("settle book 2027-01-22") == stopped(
+      "the files for 2027-01-22 can't be in: the book's latest record is dated 2027-01-21"
+    )
+    expect read_file("book/book.json") == old_book.utf8()
+
+    write_file("book/book.json", `{"disputed_cents":"0","cases":{}}`)
+    expect run_command("settle book 2027-01-22")
+      == stopped("the files for 2027-01-22 can't be in: the book has no records")
+  })
+}
+
+test "a bad argument changes nothing" with scenarios {
+  date = each("", "2027-1-20", "20270120", "2026-02-29", "2027-01-20T00:00:00Z", "2027-01-20 T1")
+  with_old_book(() => expect_refused("settle book {date}"))
+}
+
+fn expect_refused(command: Str) {
+  book = read_file("book/book.json")
+  run = run_command(command)
+  expect run.exit_code == 2 and run.stdout == "" and read_file("book/book.json") == book
+}
+
+const late_records = """
+  T1,R1,REP,25.50,2027-01-19
+  T1,R1,CB2,20.00,2027-01-22
+  T1,R1,CB1,125.50,2027-01-04
+  T10,R11,REP,50.00,2027-01-22
+  T4,R4,REP,5.00,2027-01-21
+
+  """
+
+test "records that come after settling are decided as before" with scenarios {
+  with_old_book(() => {
+    expect run_command("settle book 2027-01-20").exit_code == 0
+    write_file("northbank-2", header + late_records)
+    taken_back = "taken back from what was won"
+    report = """
+      New cases: 0
+      New cycles: 3
+        T1  representment      2027-01-19  25.50  northbank  R1  northbank-2:2  {taken_back}
+        T4  representment      2027-01-21   5.00  northbank  R4  northbank-2:6
+        T1  second chargeback  2027-01-22  20.00  northbank  R1  northbank-2:3
+      Duplicates: 1
+        T1  chargeback  2027-01-04  125.50  northbank  R1  northbank-2:4
+      Voided: 1
+        T10  representment  2027-01-22  50.00  northbank  R11  northbank-2:5  the deadline was 2027-01-20
+      Rejected: 0
+      Unreadable lines: 0
+      Book: 5 cases, 4 open, 110.00 in dispute, 190.00 won
+
+      """
+    expect run_command("merge book northbank-2") == CommandResult { stdout: report }
+    expect run_command("show book T1").stdout
+      .starts_with("T1: 20.00 in dispute, deadline 2027-01-19, 100.00 won\n")
+  })
+}
+
+test "once all that was won is taken back, no line says won but the history's" with scenarios {
+  with_tool(() => {
+    write_file("northbank-3", header + "T1,R2,REP,5.00,2027-01-20\n")
+    write_file("northbank-4", header + "T1,R1,REP,125.50,2027-01-19\n")
+    for command in [
+      "merge book northbank-1 northbank-3",
+      "settle book 2027-01-20",
+      "merge book northbank-4",
+    ] {
+      expect run_command(command).exit_code == 0
+    }
+
+    shown = """
+      T1: closed, deadline 2027-01-19
+        chargeback     2027-01-04  125.50  northbank  R1
+        representment  2027-01-19  125.50  northbank  R1
+        representment  2027-01-20    5.00  northbank  R2  voided
+        won            2027-01-20  125.50
+        taken back     2027-01-19  125.50
+      Book: 1 case, 0 open, 0.00 in dispute
+
+      """
+    expect run_command("show book") == CommandResult { stdout: shown }
+  })
+}
+
+fn deciding_command() -> Str { "settle book 2027-01-20" }
+
+test "if the report of what's decided is lost, the book isn't saved" with scenarios {
+  with_old_book(() => {
+    process = start_command(deciding_command())
+    process.close_output()
+    expect process.wait_for_exit(1m) == 2
+    expect read_file("book/book.json") == old_book.utf8()
+  })
+}
+
+test "deciding takes turns with every other command" with scenarios {
+  other = each("merge book northbank-2", "settle book 2027-01-21", "due book")
+  with_old_book(() => check_concurrent(deciding_command(), other))
+}
+
+test "whatever fails while deciding, the book is the old one or the new one" with scenarios {
+  with_old_book(() => check_all_or_nothing(deciding_command()))
+}
+
 test "only merge starts a book, and nothing uses a damaged one" with scenarios {
-  command = "due book"
+  command = each("due book", "settle book 2027-01-20")
   with_tool(() => {
     expect run_command(command) == stopped("there's no book.json in that folder")
     expect read_file("book/book.json") is none

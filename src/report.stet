@@ -70,6 +70,10 @@ fn titled_table(title: Str, rows: [List<Text>], alignments: [unicode.Align]) -> 
   "{title}: {rows.size}\n{indented_table(rows, alignments)}"
 }
 
+pub fn of_settlement(take won: List<Part>, book: Book) -> Text {
+  parts_table("Won", won) + summary(book)
+}
+
 // Lists everything that's in dispute.
 pub fn of_due(book: Book) -> Text {
   parts_table("Awaiting settlement", book.awaiting_settlement())
@@ -83,7 +87,7 @@ fn parts_table(title: Str, take parts: List<Part>) -> Text {
   titled_table(title, rows, [:left, :left, :right])
 }
 
-// Gives a case's state, and its whole history in order of date.
+// Gives a case's state, its records in order of date, and then its events as they happened.
 pub fn of_case(transaction: Id, case: Case) -> Text {
   var history = List<(Date, List<Text>)>()
   history.push((case.chargeback.date, entry_cells(:chargeback, case.chargeback)))
@@ -99,9 +103,14 @@ pub fn of_case(transaction: Id, case: Case) -> Text {
     history.push((late.date, entry_cells(:representment, late) + ["voided"]))
   }
 
-  rows = history.sorted_by(event => event.0).map(event => event.1)
+  var rows = history.sorted_by(dated => dated.0).map(dated => dated.1)
+  for event in case.events {
+    rows.push([event.kind.title, "{event.date}", format_cents(event.cents)])
+  }
+
   state = if case.is_open() { "{format_cents(case.disputed_cents())} in dispute" } else { "closed" }
-  "{transaction}: {state}, deadline {case.deadline}\n{indented_table(rows, [:left, :left, :right])}"
+  heading = "{transaction}: {state}, deadline {case.deadline}{won_ending(case.won_cents())}"
+  "{heading}\n{indented_table(rows, [:left, :left, :right])}"
 }
 
 fn entry_cells(cycle: Cycle, entry: Entry) -> List<Text> { entry_row(cycle.title, entry) }
@@ -124,5 +133,10 @@ fn indented_table(rows: [List<Text>], alignments: [unicode.Align]) -> Text {
 
 pub fn summary(book: Book) -> Text {
   cases = if book.cases.size == 1 { "1 case" } else { "{book.cases.size} cases" }
-  "Book: {cases}, {book.open_cases()} open, {format_cents(book.disputed_cents)} in dispute\n"
+  disputed = "{format_cents(book.disputed_cents)} in dispute"
+  "Book: {cases}, {book.open_cases()} open, {disputed}{won_ending(book.won_cents())}\n"
+}
+
+fn won_ending(cents: i128) -> Text {
+  if cents > 0 { ", {format_cents(cents)} won" } else { "" }
 }
