@@ -1,5 +1,5 @@
 import ./calendar { Calendar }
-import ./helpers { record }
+import ./helpers { january, record }
 import ./model { Sample }
 
 test "a book reads back as it was saved" (samples: List<Sample>) {
@@ -34,6 +34,35 @@ table Edit      | from: Str         | to: Str {
 test "a book that was edited to break a rule is refused" {
   change = each(Edit.all)
   expect decode(saved_book().replace(change.from, change.to)) fails Damaged { .. }
+}
+
+// T1 is won, answered and charged back again, and that's ruled on.
+fn decided_book() -> Text {
+  var book = Book()
+  _ = book.add(record("T1", :chargeback, "R1", 500, 4), Calendar(5, []))
+  _ = book.add(record("T1", :representment, "R2", 500, 12), Calendar(5, []))
+  _ = book.settle(january(12))
+  _ = book.add(record("T1", :representment, "R1", 300, 6), Calendar(5, []))
+  _ = book.add(record("T1", :second_chargeback, "R1", 200, 7), Calendar(5, []))
+  _ = book.rule(:won, january(20), ["T1"])
+  encode(book)
+}
+
+table EventEdit   | from: Str                                         | to: Str {
+  won_early       | `"won","date":"2027-01-12"`                       | `"won","date":"2027-01-10"`
+  won_more        | `"2027-01-12","cents":500`                        | `"2027-01-12","cents":501`
+  won_twice       | `{"kind":"ruled_won"`                             | `{"kind":"won","date":"2027-01-12","cents":500},{"kind":"ruled_won"`
+  never_won       | `{"kind":"won","date":"2027-01-12","cents":500},` | ""
+  not_taken_back  | `{"kind":"taken_back","date":"2027-01-06","cents":300},` | ""
+  less_taken_back | `"2027-01-06","cents":300`                        | `"2027-01-06","cents":299`
+  ruled_early     | "2027-01-20"                                      | "2027-01-06"
+  ruled_more      | `"2027-01-20","cents":200`                        | `"2027-01-20","cents":201`
+}
+
+test "a book whose events were edited to break a rule is refused" {
+  change = each(EventEdit.all)
+  expect decode(decided_book()).won_cents() == 400
+  expect decode(decided_book().replace(change.from, change.to)) fails Damaged { .. }
 }
 
 test "a book that was cut short is refused" {

@@ -2,7 +2,7 @@
 import maps
 import time { Date }
 import ./calendar { Calendar }
-import ./cases { Case }
+import ./cases { Case, Ruling, RulingRefusal }
 import ./records { Entry, Id, RecordKey, Outcome, Record }
 
 pub type Book {
@@ -56,7 +56,11 @@ pub fn Book.open_cases(self) -> Int { @cases.count((_, case) => case.is_open()) 
 pub fn Book.won_cents(self) -> i128 { maps.sum(@cases, case => case.won_cents()) }
 
 // A case's unanswered part, or its second chargeback. The two are decided separately.
-pub data Part { transaction: Id, entry: Entry }
+pub data Part {
+  transaction: Id,
+  entry: Entry,
+  is_overturned: Bool = false,  // Whether a ruling on it has just replaced the opposite one.
+}
 
 pub fn Book.awaiting_settlement(self) -> List<Part> {
   @cases.filter_map((transaction, case) => Part {
@@ -183,6 +187,34 @@ pub fn Book.settle(edit self, date: Date) -> List<Part> {
   }
 
   won
+}
+
+pub data RulingRefused { transaction: Id, reason: RulingRefusal }
+
+fn Book.check_ruling(self, transaction: Id, date: Date) -> RulingRefusal? {
+  case = @cases.get(transaction) else return :no_second_chargeback
+  case.check_ruling(date)
+}
+
+// Enters a ruling on all of these cases or on none, and returns the second chargebacks that it
+// decides.
+pub fn Book.rule(edit self, ruling: Ruling, date: Date, transactions: [Id]) -> List<Part> {
+  for transaction in transactions {
+    if @check_ruling(transaction, date) is some(reason) {
+      fail RulingRefused { transaction, reason }
+    }
+  }
+
+  var ruled = List<Part>()
+  for transaction in transactions {
+    edit case = @cases[transaction]
+    is_overturned = case.ruling() is not none
+    entry = case.rule(ruling, date) else continue
+    if not is_overturned { @disputed_cents -= entry.cents }
+    ruled.push(Part { transaction, entry, is_overturned })
+  }
+
+  ruled
 }
 
 // Nobody is charged twice: once the book has taken a record, sending it again changes nothing, even

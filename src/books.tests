@@ -103,6 +103,32 @@ test "a day that no record has reached can't be settled, and a voided record cou
   expect book.disputed_cents == 0 and book.won_cents() == 100_00 and book.open_cases() == 0
 }
 
+test "one transaction that can't have a ruling stops them all" {
+  var book = book_with_case()
+  for (id, day) in [("T2", 6), ("T3", 8)] {
+    for cycle in Cycle.all { _ = book.add_record(record(id, cycle, id, 5_00, day)) }
+  }
+
+  before = copy book
+  for id in ["T1", "T9"] {
+    expect book.rule(:won, january(8), ["T2", id]) fails RulingRefused {
+      reason: :no_second_chargeback,
+      ..,
+    }
+  }
+
+  expect book.rule(:won, january(7), ["T2", "T3"]) fails RulingRefused {
+    transaction: "T3",
+    reason: :too_early,
+  }
+
+  expect book == before
+
+  // The date is checked even where the ruling would be passed over.
+  expect book.rule(:won, january(8), ["T2", "T3", "T2"]).size == 2
+  expect book.rule(:won, january(7), ["T3"]) fails RulingRefused { reason: :too_early, .. }
+}
+
 fn verdict_of(outcome: Outcome) -> Verdict {
   match outcome {
     :new_case => :new_case
@@ -161,9 +187,18 @@ test "it agrees too as cases are decided, which changes no record's verdict" (st
         won = some(amounts(book.settle(january(day)))) catch _ { none }
         expect won == model.settle(january(day))
       }
+      :rule(ruling, day, names) => {
+        transactions: List<Id> = names.map(name => name.name)
+        ruled = some(book.rule(ruling, january(day), transactions)) catch _ { none }
+        expect ruled.map(
+          parts => parts.map(part => (part.transaction, Int(part.entry.cents), part.is_overturned))
+        ) == model.rule(ruling, january(day), transactions)
+      }
     }
 
     expect book.disputed_cents == model.disputed_cents() and book.won_cents() == model.won_cents()
+    expect amounts(book.awaiting_settlement() + book.awaiting_ruling()).sum(part => part.1)
+      == model.disputed_cents()
     expect book_file.decode(book_file.encode(book)) == book
   }
 }

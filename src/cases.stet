@@ -3,9 +3,19 @@ import json { Json }
 import time { Date }
 import ./records { Cents, Cycle, Entry, Outcome, Record, RecordKey, Rejection }
 
-pub table EventKind | title: Str {
-  won               | "won"
-  taken_back        | "taken back"
+// The card network's decision on a second chargeback.
+pub type Ruling = won | lost
+
+pub table RulingRefusal | message: Str {
+  no_second_chargeback  | "it has no second chargeback"
+  too_early             | "its second chargeback is dated after the ruling"
+}
+
+pub table EventKind | title: Str   | ruling: Ruling? {
+  won               | "won"        | none
+  taken_back        | "taken back" | none
+  ruled_won         | "ruled won"  | :won
+  ruled_lost        | "ruled lost" | :lost
 }
 
 // Something that decided a part of a case, with the amount at the time.
@@ -31,7 +41,8 @@ pub type Case {
   }
 
   // A case is settled at most once, and not before its deadline. A representment that comes after
-  // that is the very next event, since there can't be a second chargeback yet.
+  // that is the very next event, since there can't be a second chargeback yet. A ruling is on the
+  // whole of a second chargeback, and isn't dated before it.
   claim @events.count(event => event.kind is :won) <= 1
   claim every at, event in @events {
     match event.kind {
@@ -47,6 +58,9 @@ pub type Case {
         and @representment is some(answer)
         and event.date == answer.date
         and event.cents == answer.cents
+      :ruled_won | :ruled_lost => @second_chargeback is some(second)
+        and event.date >= second.date
+        and event.cents == second.cents
     }
   }
 
@@ -68,18 +82,27 @@ pub fn Case.cycle(self) -> Cycle {
 pub fn Case.disputed_cents(self) -> Int {
   claim 0 <= result <= @chargeback.cents
 
-  (if @is_settled() { 0 } else { @unanswered_cents() }) + (@second_chargeback?.cents else 0)
+  unanswered = if @is_settled() { 0 } else { @unanswered_cents() }
+  unanswered + if @ruling() is none { @second_cents() } else { 0 }
 }
 
 pub fn Case.won_cents(self) -> Int {
-  if @is_settled() { @unanswered_cents() } else { 0 }
+  unanswered = if @is_settled() { @unanswered_cents() } else { 0 }
+  unanswered + if @ruling() == :won { @second_cents() } else { 0 }
 }
 
 pub fn Case.is_open(self) -> Bool { @disputed_cents() > 0 }
 
 fn Case.unanswered_cents(self) -> Int { @chargeback.cents - (@representment?.cents else 0) }
 
+fn Case.second_cents(self) -> Int { @second_chargeback?.cents else 0 }
+
 pub fn Case.is_settled(self) -> Bool { @events.any(event => event.kind is :won) }
+
+// The ruling that stands is the last one that was entered, whatever its date.
+pub fn Case.ruling(self) -> Ruling? {
+  (try @events.last_where(event => event.kind.ruling is not none)).kind.ruling
+}
 
 // Returns the unanswered part if it's in dispute, as the chargeback with that amount, dated at the
 // deadline.
@@ -89,7 +112,9 @@ pub fn Case.awaiting_settlement(self) -> Entry? {
 }
 
 // Returns the second chargeback if it's in dispute.
-pub fn Case.awaiting_ruling(self) -> Entry? { @second_chargeback }
+pub fn Case.awaiting_ruling(self) -> Entry? {
+  if @ruling() is none { @second_chargeback } else { none }
+}
 
 // The date of the case's latest record, even a voided one.
 pub fn Case.latest_date(self) -> Date {
@@ -222,6 +247,29 @@ pub fn Case.settle(edit self, date: Date) -> Entry? {
   part = try @awaiting_settlement()
   @events.push(Event { kind: :won, date, cents: part.cents })
   part
+}
+
+// Returns the reason why the case can't have a ruling on `date`, if there is one.
+pub fn Case.check_ruling(self, date: Date) -> RulingRefusal? {
+  second = @second_chargeback else return :no_second_chargeback
+  if date < second.date { :too_early } else { none }
+}
+
+// Enters a ruling, and returns the second chargeback that it decides. Returns none if the same
+// result stands already.
+pub fn Case.rule(edit self, ruling: Ruling, date: Date) -> Entry? {
+  require @check_ruling(date) is none
+
+  if @ruling() == ruling { return none }
+
+  second = @second_chargeback else panic("only a second chargeback gets a ruling")
+  kind: EventKind = match ruling {
+    :won => :ruled_won
+    :lost => :ruled_lost
+  }
+
+  @events.push(Event { kind, date, cents: second.cents })
+  second
 }
 
 // Returns the reason why `answer` can't follow `answered`, if there is one.

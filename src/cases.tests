@@ -87,3 +87,32 @@ test "settling never decides a second chargeback, whichever comes first" {
   _ = case.settle(january(29))
   expect case.disputed_cents() == 25_00 and case.won_cents() == 40_00
 }
+
+fn charged_back_twice() -> Case {
+  var case = charged_back()
+  _ = case.add(:representment, entry("R1", 60_00, 5))
+  _ = case.add(:second_chargeback, entry("R2", 25_00, 6))
+  case
+}
+
+test "a ruling decides only the second chargeback, and the case is open until it's settled too" {
+  var case = charged_back_twice()
+  ruling = each(Ruling.all)
+  ruled_cents = if ruling is :won { 25_00 } else { 0 }
+  expect case.rule(ruling, january(each(6, 29))) == entry("R2", 25_00, 6)
+  expect case.disputed_cents() == 40_00 and case.won_cents() == ruled_cents
+  expect case.awaiting_ruling() is none
+
+  expect case.settle(january(11)) == entry("R1", 40_00, 11)
+  expect not case.is_open() and case.won_cents() == 40_00 + ruled_cents
+}
+
+test "the ruling that was entered last stands, whatever its date" {
+  var case = charged_back_twice()
+  _ = case.rule(:won, january(20))
+  expect case.rule(:won, january(each(10, 20, 29))) is none
+  expect case.rule(:lost, january(10)) is not none and case.won_cents() == 0
+  expect case.rule(:won, january(8)) is not none and case.won_cents() == 25_00
+  expect case.events.map(event => (event.kind, event.date))
+    == [(:ruled_won, january(20)), (:ruled_lost, january(10)), (:ruled_won, january(8))]
+}

@@ -1,6 +1,7 @@
 // A slow, plain version of the book, and a small world of records to try both on. The deadline is
 // five business days, with no holidays.
 import time { Date }
+import ./cases { Ruling }
 import ./helpers { january }
 import ./records { Cycle, Entry, Id, Record }
 
@@ -29,7 +30,7 @@ pub fn Sample.record(self) -> Record {
   Record { transaction: @transaction.name, cycle: @cycle, entry }
 }
 
-pub type Step = merge(Sample) | settle(SmallDay)
+pub type Step = merge(Sample) | settle(SmallDay) | rule(Ruling, SmallDay, List<Name>)
 
 pub type Verdict = new_case | new_cycle | duplicate | voided | rejected
 
@@ -38,6 +39,7 @@ pub data Model {
   voided: List<Record> = [],
   holidays_through: Date? = none,
   won_by_settling: Map<Id, Int> = Map(),
+  rulings: Map<Id, Ruling> = Map(),
 }
 
 pub fn Model.add(edit self, sent: Record) -> Verdict {
@@ -54,9 +56,16 @@ pub fn Model.add(edit self, sent: Record) -> Verdict {
 pub fn Model.disputed_cents(self) -> Int {
   @standing.sum(kept => kept.entry.cents * if kept.cycle is :representment { -1 } else { 1 })
     - @won_cents()
+    - @ruled_cents(:lost)
 }
 
-pub fn Model.won_cents(self) -> Int { @won_by_settling.values().sum() }
+pub fn Model.won_cents(self) -> Int { @won_by_settling.values().sum() + @ruled_cents(:won) }
+
+fn Model.ruled_cents(self, ruling: Ruling) -> Int {
+  @standing
+    .filter(kept => kept.cycle is :second_chargeback and @rulings.get(kept.transaction) == ruling)
+    .sum(kept => Int(kept.entry.cents))
+}
 
 // Returns each transaction that's won and its amount, or none if the date is refused.
 pub fn Model.settle(edit self, date: Date) -> List<(Id, Int)>? {
@@ -72,6 +81,29 @@ pub fn Model.settle(edit self, date: Date) -> List<(Id, Int)>? {
   }
 
   won
+}
+
+// Returns each transaction that's decided, its amount and whether it was overturned, or none if the
+// ruling is refused.
+pub fn Model.rule(
+  edit self,
+  ruling: Ruling,
+  date: Date,
+  transactions: [Id],
+) -> List<(Id, Int, Bool)>? {
+  var rulings = copy @rulings, ruled = List<(Id, Int, Bool)>()
+  for transaction in transactions {
+    second = try @standing_entry(transaction, :second_chargeback)
+    if second.date > date { return none }
+    if rulings.get(transaction) != ruling {
+      ruled.push((transaction, second.cents, rulings.has(transaction)))
+    }
+
+    rulings[transaction] = ruling
+  }
+
+  @rulings = rulings
+  ruled
 }
 
 fn Model.standing_entry(self, transaction: Id, cycle: Cycle) -> Entry? {
