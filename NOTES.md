@@ -47,7 +47,7 @@ None.
 - `settle` wins each unanswered part in dispute whose deadline is on or before its date. It refuses a date that's after every record in the book, even the voided ones. A ruling isn't a record, so its date doesn't count there.
 - A representment that's accepted on a settled case comes out of what was won, and the rest stays won. A second chargeback puts only its own amount in dispute.
 - A case that's merged after a `settle` waits for the next one, even if its deadline has passed.
-- `ruling` refuses the whole run if a transaction has no second chargeback, or has one dated after the ruling. It names the first such transaction. There's no limit on how late a ruling's date may be.
+- `ruling` refuses the whole run if a transaction has no second chargeback, or has one dated after the ruling. If there are several, it names only one. There's no limit on how late a ruling's date may be.
 - The ruling that was entered last stands, whatever its date. The same result again is passed over, and the opposite one overturns it.
 - What was won, taken back or ruled stays in a case's history, with its amount at the time, in the order in which it was entered.
 - A `Book:` line, or a case's first line in `show`, only gives what's won if that's above zero.

@@ -5,7 +5,8 @@ import json
 import system
 import time { Date }
 import ./book_file
-import ./books { Book, FilesNotIn }
+import ./books { Book, FilesNotIn, RulingRefused }
+import ./cases { Ruling }
 import ./delimited { BadHeader }
 import ./feeds
 import ./merge { Merged }
@@ -19,6 +20,8 @@ type Command =
   | merge(folder: cli.File, files: Files)  // add the files' records to the book, and print a report
   // win each unanswered part with a deadline up to DATE, the last day whose files are all in
   | settle(folder: cli.File, date: Date)
+  // record the card network's decision, won or lost, on these cases' second chargebacks
+  | ruling(folder: cli.File, date: Date, result: Ruling, transactions: Transactions)
   | due(folder: cli.File)  // list what's awaiting settlement or a ruling
   // print these cases' histories, or all of them
   | show(folder: cli.File, transactions: List<Text>)
@@ -26,6 +29,7 @@ type Command =
 Command is cli.Cli
 
 type Files = List<cli.File> where it.size > 0
+type Transactions = List<Text> where it.size > 0
 
 // Nothing else changes a file.
 claim never uses files except [files.read, merge_files, change_book]
@@ -145,6 +149,22 @@ fn settle_cases(folder: Path, date: Date) -> u8 {
   0
 }
 
+fn rule_on_cases(folder: Path, date: Date, ruling: Ruling, transactions: [Text]) -> u8 {
+  ids = transactions.map(transaction => {
+    Id.of(transaction) else fail Problem { message: "{transaction}: there's no such case" }
+  })
+
+  change_book(folder, (edit book) => {
+    ruled = book.rule(ruling, date, ids) catch RulingRefused { transaction, reason } {
+      fail Problem { message: "{transaction}: {reason.message}" }
+    }
+
+    report.of_ruling(ruling, ruled, book)
+  })
+
+  0
+}
+
 // This and `show_cases` need no lock, since the book is replaced in one step.
 fn list_due(folder: Path) -> u8 {
   io.write_stdout(report.of_due(load_existing_book(folder)))
@@ -178,6 +198,8 @@ fn run(command: Command) -> u8 {
   match command {
     :merge(folder, files) => merge_files(folder.path(), files)
     :settle(folder, date) => settle_cases(folder.path(), date)
+    :ruling(folder, date, ruling, transactions) =>
+      rule_on_cases(folder.path(), date, ruling, transactions)
     :due(folder) => list_due(folder.path())
     :show(folder, transactions) => show_cases(folder.path(), transactions)
   }

@@ -487,7 +487,14 @@ test "settle refuses a date that's after every record" with scenarios {
 
 test "a bad argument changes nothing" with scenarios {
   date = each("", "2027-1-20", "20270120", "2026-02-29", "2027-01-20T00:00:00Z", "2027-01-20 T1")
-  with_old_book(() => expect_refused("settle book {date}"))
+  with_old_book(() => {
+    expect_refused("settle book {date}")
+    expect_refused("ruling book {date} won T2")
+  })
+}
+
+test "a ruling needs a result and a transaction" with scenarios {
+  with_old_book(() => expect_refused("ruling book 2027-01-21 {each("won", "T2", "drawn T2")}"))
 }
 
 fn expect_refused(command: Str) {
@@ -531,6 +538,81 @@ test "records that come after settling are decided as before" with scenarios {
   })
 }
 
+test "rulings decide second chargebacks, and show gives all that happened" with scenarios {
+  with_old_book(() => {
+    write_file("northbank-2", header + late_records)
+    expect run_command("settle book 2027-01-20").exit_code == 0
+    expect run_command("merge book northbank-2").exit_code == 0
+
+    won = """
+      Ruled won: 2
+        T3  2027-01-14  30.00  northbank  R3
+        T2  2027-01-15  45.00  rheinpay   X2
+      Book: 5 cases, 2 open, 35.00 in dispute, 265.00 won
+
+      """
+    expect run_command("ruling book 2027-01-21 won T2 T3 T2") == CommandResult { stdout: won }
+    expect run_command("ruling book 2027-01-21 lost T3 T1")
+      == stopped("T1: its second chargeback is dated after the ruling")
+
+    lost = """
+      Ruled lost: 2
+        T2  2027-01-15  45.00  rheinpay   X2  overturned
+        T1  2027-01-22  20.00  northbank  R1
+      Book: 5 cases, 1 open, 15.00 in dispute, 220.00 won
+
+      """
+    expect run_command("ruling book 2027-01-22 lost T1 T2") == CommandResult { stdout: lost }
+    expect run_command("ruling book 2027-01-29 lost T1") == CommandResult {
+      stdout: "Ruled lost: 0\nBook: 5 cases, 1 open, 15.00 in dispute, 220.00 won\n",
+    }
+
+    shown = """
+      T1: closed, deadline 2027-01-19, 100.00 won
+        chargeback         2027-01-04  125.50  northbank  R1
+        representment      2027-01-19   25.50  northbank  R1
+        second chargeback  2027-01-22   20.00  northbank  R1
+        won                2027-01-20  125.50
+        taken back         2027-01-19   25.50
+        ruled lost         2027-01-22   20.00
+      T2: closed, deadline 2027-01-20, 40.00 won
+        chargeback         2027-01-05  100.00  northbank  R2
+        representment      2027-01-11   60.00  northbank  R2
+        second chargeback  2027-01-15   45.00  rheinpay   X2
+        won                2027-01-20   40.00
+        ruled won          2027-01-21   45.00
+        ruled lost         2027-01-22   45.00
+      T3: closed, deadline 2027-01-20, 30.00 won
+        chargeback         2027-01-05  30.00  northbank  R3
+        representment      2027-01-08  30.00  northbank  R3
+        second chargeback  2027-01-14  30.00  northbank  R3
+        ruled won          2027-01-21  30.00
+      T10: closed, deadline 2027-01-20, 50.00 won
+        chargeback     2027-01-05  50.00  northbank  R10
+        representment  2027-01-21  50.00  northbank  R10  voided
+        representment  2027-01-22  50.00  northbank  R11  voided
+        won            2027-01-20  50.00
+      T4: 15.00 in dispute, deadline 2027-01-21
+        chargeback     2027-01-06  20.00  northbank  R4
+        representment  2027-01-21   5.00  northbank  R4
+      Book: 5 cases, 1 open, 15.00 in dispute, 220.00 won
+
+      """
+    expect run_command("show book") == CommandResult { stdout: shown }
+  })
+}
+
+test "a ruling names a transaction that has no second chargeback, and changes nothing"
+    with scenarios {
+  with_old_book(() => {
+    ruling = "ruling book 2027-01-21 won T2"
+    expect run_command("{ruling} T1") == stopped("T1: it has no second chargeback")
+    expect run_command("{ruling} T9") == stopped("T9: it has no second chargeback")
+    expect run_command("{ruling} Té") == stopped("Té: there's no such case")
+    expect read_file("book/book.json") == old_book.utf8()
+  })
+}
+
 test "once all that was won is taken back, no line says won but the history's" with scenarios {
   with_tool(() => {
     write_file("northbank-3", header + "T1,R2,REP,5.00,2027-01-20\n")
@@ -557,7 +639,9 @@ test "once all that was won is taken back, no line says won but the history's" w
   })
 }
 
-fn deciding_command() -> Str { "settle book 2027-01-20" }
+fn deciding_command() -> Str {
+  each("settle book 2027-01-20", "ruling book 2027-01-21 won T2 T3")
+}
 
 test "if the report of what's decided is lost, the book isn't saved" with scenarios {
   with_old_book(() => {
@@ -569,7 +653,12 @@ test "if the report of what's decided is lost, the book isn't saved" with scenar
 }
 
 test "deciding takes turns with every other command" with scenarios {
-  other = each("merge book northbank-2", "settle book 2027-01-21", "due book")
+  other = each(
+    "merge book northbank-2",
+    "settle book 2027-01-21",
+    "ruling book 2027-01-22 lost T2",
+    "due book",
+  )
   with_old_book(() => check_concurrent(deciding_command(), other))
 }
 
@@ -578,7 +667,7 @@ test "whatever fails while deciding, the book is the old one or the new one" wit
 }
 
 test "only merge starts a book, and nothing uses a damaged one" with scenarios {
-  command = each("due book", "settle book 2027-01-20")
+  command = each("due book", "settle book 2027-01-20", "ruling book 2027-01-21 won T2")
   with_tool(() => {
     expect run_command(command) == stopped("there's no book.json in that folder")
     expect read_file("book/book.json") is none

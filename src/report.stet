@@ -2,7 +2,7 @@
 import time { Date }
 import unicode
 import ./books { Book, Part }
-import ./cases { Case }
+import ./cases { Case, Ruling }
 import ./fields { format_cents }
 import ./merge { Decision, Merged }
 import ./records { Cycle, Entry, Id, Outcome }
@@ -74,6 +74,10 @@ pub fn of_settlement(take won: List<Part>, book: Book) -> Text {
   parts_table("Won", won) + summary(book)
 }
 
+pub fn of_ruling(ruling: Ruling, take ruled: List<Part>, book: Book) -> Text {
+  parts_table("Ruled {ruling.name}", ruled) + summary(book)
+}
+
 // Lists everything that's in dispute.
 pub fn of_due(book: Book) -> Text {
   parts_table("Awaiting settlement", book.awaiting_settlement())
@@ -83,7 +87,11 @@ pub fn of_due(book: Book) -> Text {
 
 fn parts_table(title: Str, take parts: List<Part>) -> Text {
   parts.sort_by(part => (part.entry.date, part.transaction[..]))
-  rows = parts.map(part => entry_row(part.transaction, part.entry))
+  rows = parts.map(part => {
+    row = entry_row(part.transaction, part.entry)
+    if part.is_overturned { row + ["overturned"] } else { row }
+  })
+
   titled_table(title, rows, [:left, :left, :right])
 }
 
