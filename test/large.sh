@@ -84,3 +84,15 @@ test "$code" = 2
 grep -q 'PAC-short: .*trailer.* 100000, but it has 99999$' error
 "$PROGRAM" merge book PAC-whole > report
 grep -qx 'New cases: 100000' report
+
+# Every case is decided: those that were never answered in time, and those that came back.
+test "$("$PROGRAM" due book | grep -v '^ ')" = 'Awaiting settlement: 151000
+Awaiting a ruling: 50000
+Book: 201000 cases, 201000 open, 1001010.00 in dispute'
+"$PROGRAM" settle book 2027-01-21 > report
+grep -qx 'Won: 151000' report
+"$PROGRAM" ruling book 2027-01-22 won $(seq -f T%.0f 0 2 99998) > report
+grep -qx 'Book: 201000 cases, 0 open, 0.00 in dispute, 1001010.00 won' report
+"$PROGRAM" ruling book 2027-01-23 lost $(seq -f T%.0f 0 2 99998) > report
+test "$(grep -c 'overturned$' report)" = 50000
+grep -qx 'Book: 201000 cases, 0 open, 0.00 in dispute, 501010.00 won' report
