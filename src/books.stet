@@ -77,6 +77,16 @@ spec fn Book.has_original_of(self, record: Record) -> Bool {
   any _, case in @cases { case.has_original_of(record) }
 }
 
+// Whether the two books have the same cases with the same records, whatever has been decided.
+spec fn Book.has_same_records(self, other: Book) -> Bool {
+  every transaction: Id {
+    match @cases.get(transaction) {
+      some(case) => other.cases.get(transaction) is some(twin) and case.has_same_records(twin)
+      none => not other.cases.has(transaction)
+    }
+  }
+}
+
 pub fn Book.add(edit self, record: Record, calendar: Calendar) -> Outcome {
   // A duplicate is any record that's already in a case's history, and it changes nothing.
   claim (result is :duplicate(_)) == (old self).has_original_of(record)
@@ -145,6 +155,9 @@ pub fn Book.add(edit self, record: Record, calendar: Calendar) -> Outcome {
     :taken_back | :duplicate(_) | :voided(_) | :rejected(_) => 0
   }
 
+  claim @won_cents() - (old self).won_cents()
+    == if result is :taken_back { -record.entry.cents } else { 0 }
+
   key = record.key()
   if @filed_under.get(key) is some(transaction) { return :duplicate(transaction) }
 
@@ -176,6 +189,15 @@ pub data FilesNotIn { latest_record: Date? }
 
 // Wins each unanswered part in dispute whose deadline is on or before `date`, and returns them.
 pub fn Book.settle(edit self, date: Date) -> List<Part> {
+  claim succeeds == any _, case in old @cases { case.has_record_since(date) }
+  claim if fails { identical(self, old self) }
+  claim @has_same_records(old self)
+  claim if succeeds {
+    every transaction, was in old @cases {
+      @cases.get(transaction) is some(case) and case.is_settled_from(was, date)
+    }
+  }
+
   latest_record = @cases.map((_, case) => case.latest_date()).max()
   if latest_record is not some(latest) or latest < date { fail FilesNotIn { latest_record } }
 
@@ -199,6 +221,23 @@ fn Book.check_ruling(self, transaction: Id, date: Date) -> RulingRefusal? {
 // Enters a ruling on all of these cases or on none, and returns the second chargebacks that it
 // decides.
 pub fn Book.rule(edit self, ruling: Ruling, date: Date, transactions: [Id]) -> List<Part> {
+  claim succeeds == every transaction in transactions {
+    (old @cases).get(transaction)?.second_chargeback is some(second) and second.date <= date
+  }
+
+  claim if fails { identical(self, old self) }
+  claim @has_same_records(old self)
+  claim if succeeds {
+    every transaction, was in old @cases {
+      @cases.get(transaction) is some(case)
+        and if transactions.has(transaction) {
+          case.is_ruled_from(was, ruling, date)
+        } else {
+          case == was
+        }
+    }
+  }
+
   for transaction in transactions {
     if @check_ruling(transaction, date) is some(reason) {
       fail RulingRefused { transaction, reason }
@@ -234,4 +273,35 @@ pub fn resending_is_harmless(
   var twice = copy once
   resent = Record { transaction, cycle: record.cycle, entry: Entry { ..record.entry, date } }
   twice.add(resent, calendars.1) is :duplicate(_) and twice == once
+}
+
+// What's been decided never changes what becomes of a record. Settling and rulings leave a book's
+// records as they were, and two books with the same records treat the next one alike.
+pub fn deciding_changes_no_outcome(
+  take decided: Book,
+  take undecided: Book,
+  record: Record,
+  calendar: Calendar,
+) -> ProofOnly<Bool> {
+  proved require decided.has_same_records(undecided)
+  claim result
+
+  prove decided.filed_under.get(record.key()) == undecided.filed_under.get(record.key())
+  var first = decided, second = undecided
+  outcomes = (first.add(record, calendar), second.add(record, calendar))
+  is_alike =
+    outcomes.0 == outcomes.1 or outcomes is (:new_cycle | :taken_back, :new_cycle | :taken_back)
+  prove is_alike
+  prove every other: Id {
+    other == record.transaction
+      or (first.cases.get(other) == (old decided).cases.get(other)
+        and second.cases.get(other) == (old undecided).cases.get(other))
+  }
+
+  prove match first.cases.get(record.transaction) {
+    some(case) => second.cases.get(record.transaction) is some(twin) and case.has_same_records(twin)
+    none => not second.cases.has(record.transaction)
+  }
+
+  proof_only(is_alike and first.has_same_records(second))
 }

@@ -81,12 +81,30 @@ pub fn Case.cycle(self) -> Cycle {
 
 pub fn Case.disputed_cents(self) -> Int {
   claim 0 <= result <= @chargeback.cents
+  claim result == (@awaiting_settlement()?.cents else 0) + (@awaiting_ruling()?.cents else 0)
 
   unanswered = if @is_settled() { 0 } else { @unanswered_cents() }
   unanswered + if @ruling() is none { @second_cents() } else { 0 }
 }
 
+// What the acquirer has had back: its representment, less a second chargeback that isn't lost.
+pub spec fn Case.given_back_cents(self) -> Int {
+  answer = @representment else return 0
+  if @second_chargeback is some(second) and @ruling() != :lost {
+    answer.cents - second.cents
+  } else {
+    answer.cents
+  }
+}
+
 pub fn Case.won_cents(self) -> Int {
+  // Every cent that was charged back is in exactly one place.
+  claim result >= 0 and @given_back_cents() >= 0
+  claim @disputed_cents() + result + @given_back_cents() == @chargeback.cents
+
+  // No record wins anything by itself.
+  claim if @events.is_empty() { result == 0 }
+
   unanswered = if @is_settled() { @unanswered_cents() } else { 0 }
   unanswered + if @ruling() == :won { @second_cents() } else { 0 }
 }
@@ -116,8 +134,18 @@ pub fn Case.awaiting_ruling(self) -> Entry? {
   if @ruling() is none { @second_chargeback } else { none }
 }
 
+// Whether any of the case's records, even a voided one, is dated on or after `date`.
+pub spec fn Case.has_record_since(self, date: Date) -> Bool {
+  @chargeback.date >= date
+    or (@representment is some(answer) and answer.date >= date)
+    or (@second_chargeback is some(second) and second.date >= date)
+    or any late in @voided { late.date >= date }
+}
+
 // The date of the case's latest record, even a voided one.
 pub fn Case.latest_date(self) -> Date {
+  claim every date: Date { (result >= date) == @has_record_since(date) }
+
   var latest = (@second_chargeback else @representment else @chargeback).date
   for late in @voided { latest = max(latest, late.date) }
   latest
@@ -201,9 +229,53 @@ pub spec fn Case.has_just_voided(self, earlier: Case, entry: Entry) -> Bool {
     and @events == earlier.events
 }
 
+// Whether the two cases have the same records and deadline, whatever has been decided.
+pub spec fn Case.has_same_records(self, other: Case) -> Bool {
+  @chargeback == other.chargeback
+    and @deadline == other.deadline
+    and @voided == other.voided
+    and @representment == other.representment
+    and @second_chargeback == other.second_chargeback
+}
+
+// Whether this case is `earlier` after settling on `date`: its unanswered part is won if that was
+// due, and nothing else has changed.
+pub spec fn Case.is_settled_from(self, earlier: Case, date: Date) -> Bool {
+  cents = earlier.chargeback.cents - (earlier.representment?.cents else 0)
+  if earlier.is_settled() or cents <= 0 or earlier.deadline > date { return self == earlier }
+
+  @has_same_records(earlier)
+    and @events == earlier.events + [Event { kind: :won, date, cents }]
+    and @disputed_cents() == earlier.disputed_cents() - cents
+    and @won_cents() == earlier.won_cents() + cents
+    and @ruling() == earlier.ruling()
+}
+
+// Whether this case is `earlier` after a ruling on `date`: that result stands, it's a new event
+// unless it stood already, and nothing else has changed.
+pub spec fn Case.is_ruled_from(self, earlier: Case, ruling: Ruling, date: Date) -> Bool {
+  if earlier.ruling() == ruling { return self == earlier }
+
+  second = earlier.second_chargeback else return false
+  kind: EventKind = if ruling is :won { :ruled_won } else { :ruled_lost }
+  @has_same_records(earlier)
+    and @events == earlier.events + [Event { kind, date, cents: second.cents }]
+    and @ruling() == ruling
+    and @is_settled() == earlier.is_settled()
+    and @disputed_cents()
+      == earlier.disputed_cents() - (if earlier.ruling() is none { second.cents } else { 0 })
+    and @won_cents()
+      == earlier.won_cents() + match (earlier.ruling(), ruling) {
+        (_, :won) => second.cents
+        (some(:won), :lost) => -second.cents
+        else => 0
+      }
+}
+
 // Takes a record that's known not to be a duplicate.
 pub fn Case.add(edit self, cycle: Cycle, entry: Entry) -> Outcome {
   claim @continues(old self)
+  claim @is_settled() == (old self).is_settled() and @ruling() == (old self).ruling()
   claim (result is :new_cycle | :taken_back) == (old self).awaits(cycle, entry)
   claim (result is :voided(_)) == (cycle is :representment and entry.date > @deadline)
   claim match result {
@@ -242,6 +314,9 @@ pub fn Case.add(edit self, cycle: Cycle, entry: Entry) -> Outcome {
 
 // Wins the unanswered part, if it's in dispute and `date` has reached its deadline, and returns it.
 pub fn Case.settle(edit self, date: Date) -> Entry? {
+  claim @is_settled_from(old self, date)
+  claim result == if @deadline <= date { (old self).awaiting_settlement() } else { none }
+
   if date < @deadline { return none }
 
   part = try @awaiting_settlement()
@@ -259,6 +334,8 @@ pub fn Case.check_ruling(self, date: Date) -> RulingRefusal? {
 // result stands already.
 pub fn Case.rule(edit self, ruling: Ruling, date: Date) -> Entry? {
   require @check_ruling(date) is none
+  claim @is_ruled_from(old self, ruling, date)
+  claim result == if (old self).ruling() == ruling { none } else { @second_chargeback }
 
   if @ruling() == ruling { return none }
 

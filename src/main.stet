@@ -123,6 +123,11 @@ fn merge_files(folder: Path, files: [cli.File]) -> u8 {
 
 // Changes a book that exists, as carefully as a merge does. `change` returns the report.
 fn change_book<E>(folder: Path, change: fn(edit Book) -> Text fails E) {
+  claim before load_book(_) { io.lock returned _ }
+  claim before io.save(_, _, _) { io.write_stdout returned _ }
+  claim io.save.calls.size <= 1
+  claim if succeeds { io.save returned _ }
+
   _lock = io.lock("{folder}/")
   var book = load_existing_book(folder)
 
@@ -133,6 +138,9 @@ fn change_book<E>(folder: Path, change: fn(edit Book) -> Text fails E) {
 }
 
 fn settle_cases(folder: Path, date: Date) -> u8 {
+  claim if succeeds { change_book returned _ }
+  claim never uses files except [files.read, io.lock, io.save]
+
   change_book(folder, (edit book) => {
     won = book.settle(date) catch FilesNotIn { latest_record } {
       reason = match latest_record {
@@ -150,6 +158,9 @@ fn settle_cases(folder: Path, date: Date) -> u8 {
 }
 
 fn rule_on_cases(folder: Path, date: Date, ruling: Ruling, transactions: [Text]) -> u8 {
+  claim if succeeds { change_book returned _ }
+  claim never uses files except [files.read, io.lock, io.save]
+
   ids = transactions.map(transaction => {
     Id.of(transaction) else fail Problem { message: "{transaction}: there's no such case" }
   })
@@ -167,11 +178,15 @@ fn rule_on_cases(folder: Path, date: Date, ruling: Ruling, transactions: [Text])
 
 // This and `show_cases` need no lock, since the book is replaced in one step.
 fn list_due(folder: Path) -> u8 {
+  claim never uses files except [files.read]
+
   io.write_stdout(report.of_due(load_existing_book(folder)))
   0
 }
 
 fn show_cases(folder: Path, transactions: [Text]) -> u8 {
+  claim never uses files except [files.read]
+
   book = load_existing_book(folder)
   if transactions.is_empty() {
     io.with_stdout(print => {
