@@ -44,7 +44,7 @@ None.
 - Records that have run together are reported as one line, and none of them is merged.
 - Without a `trailer`, an empty file is a day with no records.
 - Only a file's last trailer is checked, and only its count, against the whole file. Two records that have run together count as one line, so they stop the run if the trailer counts both.
-- `settle` wins each unanswered part in dispute whose deadline is on or before its date. It refuses a date that's after every record in the book, even the voided ones. A ruling isn't a record, so its date doesn't count there.
+- `settle` wins each unanswered part in dispute whose deadline is on or before its date. It refuses a date that's after every record in the book, even the voided ones. So one record that's misdated far ahead lets any date up to its own through. A ruling isn't a record, so its date doesn't count.
 - A representment that's accepted on a settled case comes out of what was won, and the rest stays won. A second chargeback puts only its own amount in dispute.
 - A case that's merged after a `settle` waits for the next one, even if its deadline has passed.
 - `ruling` refuses the whole run if a transaction has no second chargeback, or has one dated after the ruling. If there are several, it names only one. There's no limit on how late a ruling's date may be.

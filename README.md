@@ -1,6 +1,6 @@
 # Chargeback Feed Merger
 
-Reads several acquirers' daily chargeback files at once into one case book, keyed by card transaction. It tells a second-cycle chargeback from a duplicate, voids representments that are dated after their deadline, and reports what became of every record.
+Reads several acquirers' daily chargeback files at once into one case book, keyed by card transaction. It tells a second-cycle chargeback from a duplicate, voids representments that are dated after their deadline, and reports what became of every record. It also settles what nobody answered, records the card network's rulings, and lists what's due.
 
 ## Running it
 `stet build` writes the program to tmp/main. A book lives in a folder, beside its settings.json:
@@ -8,18 +8,28 @@ Reads several acquirers' daily chargeback files at once into one case book, keye
     cp -r example/book tmp/book
     tmp/main merge tmp/book example/inbox/*0105*   # the first day's three files
     tmp/main merge tmp/book example/inbox/*0120*   # a later day's
+    tmp/main due tmp/book                          # what's awaiting settlement or a ruling
+    tmp/main settle tmp/book 2027-01-20            # win what nobody answered by then
+    tmp/main ruling tmp/book 2027-01-21 won T1001  # or lost, for its second chargeback
     tmp/main show tmp/book T1001                   # one case's history
     tmp/main show tmp/book                         # every case, and the total
 
 `merge` prints its report, and then saves book.json in the folder. The report lists new cases, new cycles, duplicates, voided representments, rejected records and unreadable lines, each with its file and line. It's safe to merge a file again.
 
+A case's *unanswered part* is its chargeback, less any representment that stands. That part and a second chargeback are decided separately, and the case is open while either is in dispute.
+- `settle FOLDER DATE` takes the last day whose files are all in, and wins each unanswered part in dispute with a deadline on or before it. A date that's after every record in the book is refused. If a representment is accepted later, it's taken back from what was won.
+- `ruling FOLDER DATE won|lost TRANSACTIONS...` takes each second chargeback out of the dispute, as won or as given back. The same result again is passed over, and the opposite one overturns it. The whole run is refused if any of them has no second chargeback, or has one dated after DATE.
+- `due FOLDER` only lists the parts that are in dispute, by date and then by transaction. An unanswered part's date is its deadline.
+
+Like `merge`, `settle` and `ruling` print their report and then save, and are safe to run again. What's won is at the end of each `Book:` line, and `show` lists what was won, taken back and ruled after a case's records. Books from before these commands open with nothing won, but the older program can't open a book that this one has saved.
+
 | Exit code | Meaning |
 |-|-|
 | 0 | All is well. There may be duplicates and voided representments. |
 | 1 | Some lines were rejected or unreadable, and the rest were saved. For `show`, a transaction has no case. |
-| 2 | The run stopped, and standard error says why. The book is as it was, unless the save itself failed: then it's the old one or the new one. |
+| 2 | The run stopped or was refused, and standard error says why. The book is as it was, unless the save itself failed: then it's the old one or the new one. |
 
-The book and the files are held in memory. A million records take about 5 seconds and 1.3 GB.
+The book and the files are held in memory. A million records take about 5 seconds and 1.4 GB, and the other commands take about 2 seconds on a million cases.
 
 ## Settings
 [example/book/settings.json](example/book/settings.json) has three layouts to start from. `response_days` is the number of business days in which a chargeback may be answered, and `holidays` lists the weekdays that don't count. The optional `holidays_through` is the last day that this list covers. A chargeback that would open a case with a later deadline is rejected, so extend the list, and merge its file again, along with any that answer it. Each of the `acquirers` has:
@@ -42,14 +52,23 @@ The book and the files are held in memory. A million records take about 5 second
 The proofs are about calls that finish. That none panics is only tested.
 
 **The book.** These hold for every book, and every record that's added to it:
-- The total disputed amount is the sum of the open cases. A chargeback of either cycle adds exactly its amount, a representment takes out exactly its own, and nothing else moves money.
+- The total disputed amount is the sum of the open cases. A chargeback of either cycle adds exactly its amount, and a representment takes exactly its own out of that total, or out of what's won if its case is settled. No other record moves money.
 - No case has more in dispute than was charged back, or less than nothing.
 - A record is a duplicate exactly when a case's history has one with the same acquirer, reference, cycle and amount. It then changes nothing, whatever its date and transaction.
 - A case moves forward one cycle at a time, a second chargeback only follows a representment that stands, and a fair next step is always accepted.
 - A representment on a case, unless it's a duplicate, is voided exactly when it's dated after the deadline.
 - The deadline is the set number of business days after the chargeback. Those are Monday to Friday, apart from the settings' holidays.
 - No case opens with a deadline after `holidays_through`. A new transaction's chargeback, unless it's a duplicate, opens its case if the deadline is on that day or before.
-- A record that's accepted or voided is kept in its case with exactly the acquirer, reference, amount and date that it came with. Nothing else in that case changes, and no other case does.
+- A record that's accepted or voided is kept in its case with exactly the acquirer, reference, amount and date that it came with. Nothing else in that case changes, apart from a note of what's taken back, and no other case does.
+
+**Settling and rulings.**
+- Every cent that was charged back is in exactly one place: in dispute, won, or given back to the acquirer.
+- Settling wins exactly the unanswered parts in dispute whose deadline is on or before its date. No record or ruling wins one.
+- A ruling moves exactly the second chargebacks of the cases that it names. No record or settling decides one. The result that was entered last stands, and the same result again changes nothing.
+- Settling is refused exactly when its date is after every record, and a ruling exactly when one of its cases has no second chargeback by its date. The book is then as it was.
+- What's been won, taken back or ruled is only ever added to a case's history, with its date and its amount at the time.
+- Settling and rulings never change whether a record is accepted, a duplicate, voided or rejected.
+- The rows that `settle`, `ruling`, `due` and `show` print are only tested, and so is handing the command line to the book.
 
 **The files.** Cutting a file into lines, finding its header and reading one line's fields are only tested. For the lines after any header, these are proved:
 - A line that's a record by itself is read as that record, once. But if it's inside a quoted cell of a valid row, it's listed as unreadable instead.
@@ -62,14 +81,14 @@ The proofs are about calls that finish. That none panics is only tested.
 
 **Saving.**
 - What's written for a book has exactly its cases and total, and a book that loads has exactly its file's. That a saved book is never refused is only tested.
-- Only `merge` changes a file. It takes the lock before it reads the book, and saves once, after its report has been written.
-- It only exits with 0 or 1 if the book was saved, and with 0 exactly when it has no rejected record or unreadable line to report.
+- Only `merge`, `settle` and `ruling` change a file. Each takes the lock before it reads the book, and saves once, after its report has been written.
+- They only exit with 0 or 1 if the book was saved, and `merge` exits with 0 exactly when it has no rejected record or unreadable line to report.
 
 ## What's tested, or checked at run time
-- **Tested:** reading the settings, handing each record to the book, and the report's contents. The book and the report are compared with a plain model on generated records, over several days.
+- **Tested:** reading the settings, handing each record to the book, and the report's contents. The book and the report are compared with a plain model on generated records, over several days. So are the amounts that are won, ruled and due, with settling and rulings between the records.
 - **Tested on generated notes and names:** in a valid file, each row is read exactly as it was sent, or is reported. An ordinary address doesn't hold a row up. An accent in a fixed-width line doesn't change its amount, whether it's padded by bytes or by characters.
 - **Tested on damaged files:** with a `trailer`, a file that's cut at any byte before that ends, or has lost any of its records, leaves the book as it was. Without one, with stray quotes, changed bytes and damaged line endings on any lines, each record is read or its line is reported. Finding a damaged record inside a quoted cell or a header depends on what it looks like (NOTES.md), so a small piece of one can be missed. None is looked for in the unused columns of a fixed-width line of the right length. A digit that has changed to another isn't noticed, and without a `trailer`, nor is a line that's missing altogether.
 - **Tested in simulation:** every record reaches the book once, in the same order whichever file is read fastest, and the total adds up after every step. Two runs at once lose nothing. A kill, a power cut or a failing disk leaves the old book or the new one.
 - **Checked on every load:** a book.json is refused and left alone if its total is wrong, two cases share a record, or a case has a cycle, a date or an amount that the rules above don't allow. Its deadlines aren't counted again.
 
-NOTES.md has the open question about the spec, and the finer rules.
+NOTES.md has the finer rules.
