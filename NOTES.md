@@ -1,7 +1,9 @@
 # Notes
 
 ## Open questions about the spec
-None.
+1. Should an extension bring back a representment that was already voided? The ticket doesn't say, and by rule 3 one that's in time is never voided. So `extend` refuses a date on or after a voided representment's. Enter an extension before merging the answer that needs it.
+2. Should an extension reopen a case that was already settled? The ticket doesn't say, and by rule 13 nothing is won before its deadline. So `extend` refuses a date after the one that the case was settled on. Its deadline then stays, and an answer after that is voided, though it would have stood had `extend` come before `settle`.
+3. Should putting a mistyped extension right void a representment that was accepted under it? By rule 3 a late one never moves money, and by rule 2 a case never moves back. So `extend` refuses a date before that representment's.
 
 ## Rules that must always hold
 1. A re-sent record is never counted twice: one with the same acquirer reference, cycle and amount as one in the book changes nothing.
@@ -18,11 +20,13 @@ None.
 12. Every cent charged back is in exactly one place: in dispute, won, or given back to the acquirer.
 13. Only `settle` wins an unanswered part, never before its deadline, and only a ruling decides a second chargeback.
 14. Settling and rulings never change whether a record is accepted, a duplicate, voided or rejected.
+15. `extend` changes only the named cases, and a refused run changes none.
+16. No case's deadline is ever earlier than the one that it opened with.
 
 ## Other rules
 - The team sets the number of days and the holidays. Without `holidays_through`, the list is taken to be complete.
 - Business days are Monday to Friday, apart from holidays. The chargeback's own day isn't counted, and a representment on the deadline itself is in time.
-- A case's deadline is fixed when it opens. A later change to the settings only affects new cases. A second chargeback has no deadline.
+- A case's deadline is counted when it opens, and only `extend` changes it. A later change to the settings only affects new cases. A second chargeback has no deadline.
 - Duplicates are found before `holidays_through` is looked at, and it doesn't affect a case that exists. A chargeback whose deadline would be after the year 9999 is rejected with that as its reason, whatever `holidays_through` is.
 - One run takes its records in order of date, then cycle, then file, then line. So several days' files can be merged together, in any order.
 - Only a representment's own date counts, so merging a file late never voids anything. The first copy that's merged stands, even a late one whose original was in time.
@@ -50,6 +54,8 @@ None.
 - `ruling` refuses the whole run if a transaction has no second chargeback, or has one dated after the ruling. If there are several, it names only one. There's no limit on how late a ruling's date may be.
 - The ruling that was entered last stands, whatever its date. The same result again is passed over, and the opposite one overturns it.
 - What was won, taken back or ruled stays in a case's history, with its amount at the time, in the order in which it was entered.
+- `extend` takes any day, even a weekend, a holiday or one after `holidays_through`, with no upper limit. It replaces any earlier extension, which leaves no trace, and the deadline that the case opened with undoes it.
+- `extend` moves no money, and changes no record. It takes a case that's answered, closed or settled, apart from the dates in the open questions, which hold even if all that was won has been taken back. If several transactions are refused, it names only the first.
 - A `Book:` line, or a case's first line in `show`, only gives what's won if that's above zero.
 - There are no corrections: a record that's in the book stays as it was sent, and no command undoes a `settle`. A book that's edited by hand is at the team's own risk.
-- `merge`, `settle` and `ruling` wait for each other on the same folder. Only `merge` reads the settings.
+- `merge`, `settle`, `ruling` and `extend` wait for each other on the same folder. Only `merge` reads the settings.
