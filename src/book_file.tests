@@ -65,6 +65,15 @@ test "a book whose events were edited to break a rule is refused" {
   expect decode(decided_book().replace(change.from, change.to)) fails Damaged { .. }
 }
 
+test "a book whose deadline isn't after the one that it was extended from is refused" {
+  var book = decode(saved_book())
+  _ = book.extend(january(15), ["T1"])
+  expect decode(encode(book)) == book
+  expect decode(
+    encode(book).replace("2027-01-11", each("2027-01-15", "2027-01-16"))
+  ) fails Damaged { .. }
+}
+
 test "a book that was cut short is refused" {
   saved = saved_book()
   expect decode(saved.bytes[..each(0..saved.size)]) fails Damaged { .. }

@@ -2,7 +2,7 @@
 import maps
 import time { Date }
 import ./calendar { Calendar }
-import ./cases { Case, Ruling, RulingRefusal }
+import ./cases { Case, ExtensionRefusal, Ruling, RulingRefusal }
 import ./records { Entry, Id, RecordKey, Outcome, Record }
 
 pub type Book {
@@ -254,6 +254,52 @@ pub fn Book.rule(edit self, ruling: Ruling, date: Date, transactions: [Id]) -> L
   }
 
   ruled
+}
+
+pub data Extension { transaction: Id, replaced: Date }
+
+pub data ExtensionRefused { transaction: Id, reason: ExtensionRefusal }
+
+fn Book.check_extension(self, transaction: Id, date: Date) -> ExtensionRefusal? {
+  case = @cases.get(transaction) else return :no_case
+  case.check_extension(date)
+}
+
+// Makes `date` the deadline of all of these cases or of none, and returns those that it changes.
+pub fn Book.extend(edit self, date: Date, transactions: [Id]) -> List<Extension> {
+  claim succeeds == every transaction in transactions {
+    (old @cases).get(transaction) is some(case) and case.allows_deadline(date)
+  }
+
+  claim if fails { identical(self, old self) }
+  claim every other: Id {
+    transactions.has(other) or @cases.get(other) == (old @cases).get(other)
+  }
+
+  claim if succeeds {
+    every transaction in transactions {
+      (old @cases).get(transaction) is some(was)
+        and @cases.get(transaction) is some(case)
+        and case.is_extended_from(was, date)
+    }
+  }
+
+  // No money moves.
+  claim @disputed_cents == old @disputed_cents and @won_cents() == (old self).won_cents()
+
+  for transaction in transactions {
+    if @check_extension(transaction, date) is some(reason) {
+      fail ExtensionRefused { transaction, reason }
+    }
+  }
+
+  var extended = List<Extension>()
+  for transaction in transactions {
+    replaced = @cases[transaction].extend(date) else continue
+    extended.push(Extension { transaction, replaced })
+  }
+
+  extended
 }
 
 // Nobody is charged twice: once the book has taken a record, sending it again changes nothing, even

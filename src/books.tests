@@ -129,6 +129,27 @@ test "one transaction that can't have a ruling stops them all" {
   expect book.rule(:won, january(7), ["T3"]) fails RulingRefused { reason: :too_early, .. }
 }
 
+test "one transaction that can't be extended stops them all" {
+  var book = book_with_case()
+  _ = book.add_record(record("T2", :chargeback, "R2", 5_00, 6))
+  before = copy book
+  expect book.extend(january(12), ["T1", "T9"]) fails ExtensionRefused {
+    transaction: "T9",
+    reason: :no_case,
+  }
+
+  expect book.extend(january(12), ["T1", "T2"]) fails ExtensionRefused {
+    transaction: "T2",
+    reason: :too_early,
+  }
+
+  expect book == before
+
+  expect book.extend(date("9999-12-31"), ["T1", "T1"])
+    == [Extension { transaction: "T1", replaced: january(11) }]
+  expect book.cases["T2"] == before.cases["T2"]
+}
+
 fn verdict_of(outcome: Outcome) -> Verdict {
   match outcome {
     :new_case => :new_case
@@ -193,6 +214,15 @@ test "it agrees too as cases are decided, which changes no record's verdict" (st
         expect ruled.map(
           parts => parts.map(part => (part.transaction, Int(part.entry.cents), part.is_overturned))
         ) == model.rule(ruling, january(day), transactions)
+      }
+      :extend(day, names) => {
+        transactions: List<Id> = names.map(name => name.name)
+        extended = some(book.extend(january(day), transactions)) catch _ { none }
+        expect extended.map(changed => changed.map(one => (one.transaction, one.replaced)))
+          == model.extend(january(day), transactions)
+        if extended is some(changed) {
+          expect undecided.extend(january(day), transactions) == changed
+        }
       }
     }
 

@@ -11,6 +11,14 @@ pub table RulingRefusal | message: Str {
   too_early             | "its second chargeback is dated after the ruling"
 }
 
+pub table ExtensionRefusal | message: Str {
+  no_case                  | "there's no such case"
+  too_early                | "that's before the deadline that it opened with"
+  answer_would_be_late     | "its representment stands, and is dated after that"
+  voided_would_be_in_time  | "it has a voided representment that would then be in time"
+  settled_earlier          | "it was settled before that date"
+}
+
 pub table EventKind | title: Str   | ruling: Ruling? {
   won               | "won"        | none
   taken_back        | "taken back" | none
@@ -24,11 +32,15 @@ pub data Event { kind: EventKind, date: Date, cents: Cents }
 pub type Case {
   pub readonly chargeback: Entry,
   pub readonly deadline: Date,
+  pub readonly extended_from: Date? = none,  // The deadline that it opened with, if that's another.
   pub readonly representment: Entry? = none,
   pub readonly second_chargeback: Entry? = none,
   pub readonly voided: List<Entry> = [],  // Representments that were late.
   pub readonly events: List<Event> = [],  // In the order in which they happened.
 }
+  // A deadline is never earlier than the one that the case opened with.
+  claim if @extended_from is some(original) { original < @deadline }
+
   // A representment only stands if it was in time, and only a late one is voided.
   claim if @representment is some(answer) {
     @chargeback.date <= answer.date <= @deadline and answer.cents <= @chargeback.cents
@@ -68,11 +80,14 @@ pub Case is Json
 
 pub fn Case.new(chargeback: Entry, deadline: Date) -> Case {
   claim result.chargeback == chargeback and result.deadline == deadline
+  claim result.extended_from is none
   claim result.representment is none and result.second_chargeback is none
   claim result.voided.is_empty() and result.events.is_empty()
 
   Case { chargeback, deadline }
 }
+
+pub fn Case.opening_deadline(self) -> Date { @extended_from else @deadline }
 
 pub fn Case.cycle(self) -> Cycle {
   if @second_chargeback is not none { return :second_chargeback }
@@ -179,10 +194,15 @@ pub fn Case.keys(self) -> List<RecordKey> {
   keys
 }
 
+// Whether the two cases have the same deadline, and opened with the same one.
+pub spec fn Case.has_same_deadlines(self, other: Case) -> Bool {
+  @deadline == other.deadline and @extended_from == other.extended_from
+}
+
 // Whether this case is `earlier`, with nothing taken out of its history or changed.
 pub spec fn Case.continues(self, earlier: Case) -> Bool {
   @chargeback == earlier.chargeback
-    and @deadline == earlier.deadline
+    and @has_same_deadlines(earlier)
     and (earlier.representment is none or @representment == earlier.representment)
     and (earlier.second_chargeback is none or @second_chargeback == earlier.second_chargeback)
     and (every late in earlier.voided { @voided.has(late) })
@@ -204,7 +224,7 @@ pub spec fn Case.awaits(self, cycle: Cycle, entry: Entry) -> Bool {
 // a representment takes back.
 pub spec fn Case.is_moved_on(self, earlier: Case, cycle: Cycle, entry: Entry) -> Bool {
   @chargeback == earlier.chargeback
-    and @deadline == earlier.deadline
+    and @has_same_deadlines(earlier)
     and @voided == earlier.voided
     and @events
       == if cycle is :representment and earlier.is_settled() {
@@ -222,7 +242,7 @@ pub spec fn Case.is_moved_on(self, earlier: Case, cycle: Cycle, entry: Entry) ->
 // Whether this case is `earlier` with `entry` voided, and no other change.
 pub spec fn Case.has_just_voided(self, earlier: Case, entry: Entry) -> Bool {
   @chargeback == earlier.chargeback
-    and @deadline == earlier.deadline
+    and @has_same_deadlines(earlier)
     and @voided == earlier.voided + [entry]
     and @representment == earlier.representment
     and @second_chargeback == earlier.second_chargeback
@@ -232,7 +252,7 @@ pub spec fn Case.has_just_voided(self, earlier: Case, entry: Entry) -> Bool {
 // Whether the two cases have the same records and deadline, whatever has been decided.
 pub spec fn Case.has_same_records(self, other: Case) -> Bool {
   @chargeback == other.chargeback
-    and @deadline == other.deadline
+    and @has_same_deadlines(other)
     and @voided == other.voided
     and @representment == other.representment
     and @second_chargeback == other.second_chargeback
@@ -270,6 +290,26 @@ pub spec fn Case.is_ruled_from(self, earlier: Case, ruling: Ruling, date: Date) 
         (some(:won), :lost) => -second.cents
         else => 0
       }
+}
+
+// Whether `date` can be the deadline: it's not before the one that the case opened with, and all
+// that has happened to the case would still be right.
+pub spec fn Case.allows_deadline(self, date: Date) -> Bool {
+  date >= (@extended_from else @deadline)
+    and (@representment is not some(answer) or answer.date <= date)
+    and (every late in @voided { late.date > date })
+    and every event in @events { event.kind is not :won or event.date >= date }
+}
+
+// Whether this case is `earlier` with `date` as its deadline, and no other change.
+pub spec fn Case.is_extended_from(self, earlier: Case, date: Date) -> Bool {
+  @deadline == date
+    and (@extended_from else @deadline) == (earlier.extended_from else earlier.deadline)
+    and @chargeback == earlier.chargeback
+    and @representment == earlier.representment
+    and @second_chargeback == earlier.second_chargeback
+    and @voided == earlier.voided
+    and @events == earlier.events
 }
 
 // Takes a record that's known not to be a duplicate.
@@ -347,6 +387,34 @@ pub fn Case.rule(edit self, ruling: Ruling, date: Date) -> Entry? {
 
   @events.push(Event { kind, date, cents: second.cents })
   second
+}
+
+// Returns the reason why the case can't have `date` as its deadline, if there is one.
+pub fn Case.check_extension(self, date: Date) -> ExtensionRefusal? {
+  claim (result is none) == @allows_deadline(date)
+
+  if date < @opening_deadline() { return :too_early }
+  if @representment is some(answer) and answer.date > date { return :answer_would_be_late }
+  if @voided.any(late => late.date <= date) { return :voided_would_be_in_time }
+  if @events.any(event => event.kind is :won and event.date < date) { return :settled_earlier }
+  none
+}
+
+// Makes `date` the deadline, and returns the one that it replaces. Returns none if it's the
+// deadline already.
+pub fn Case.extend(edit self, date: Date) -> Date? {
+  require @check_extension(date) is none
+  claim @is_extended_from(old self, date)
+  claim result == if old @deadline == date { none } else { some(old @deadline) }
+  claim if result is none { self == old self }
+
+  if date == @deadline { return none }
+
+  replaced = @deadline
+  original = @opening_deadline()
+  @extended_from = if date == original { none } else { original }
+  @deadline = date
+  replaced
 }
 
 // Returns the reason why `answer` can't follow `answered`, if there is one.

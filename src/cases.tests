@@ -116,3 +116,52 @@ test "the ruling that was entered last stands, whatever its date" {
   expect case.events.map(event => (event.kind, event.date))
     == [(:ruled_won, january(20)), (:ruled_lost, january(10)), (:ruled_won, january(8))]
 }
+
+test "an extension replaces any earlier one, back to the deadline that the case opened with" {
+  var case = charged_back()
+  expect case.extend(january(11)) is none and case == charged_back()
+  expect case.extend(january(30)) == january(11)
+  expect case.extend(january(16)) == january(30)
+  expect case.deadline == january(16) and case.extended_from == january(11)
+  expect case.check_extension(january(10)) == :too_early
+  expect case.extend(january(11)) == january(16) and case == charged_back()
+}
+
+test "answers and settling go by the extended deadline" {
+  var case = charged_back()
+  _ = case.extend(january(16))
+  expect case.settle(january(15)) is none
+  expect case.add(:representment, entry("R1", 60_00, 17)) == :voided(january(16))
+  expect case.add(:representment, entry("R2", 60_00, 16)) == :new_cycle
+  expect case.settle(january(16)) == entry("R1", 40_00, 16)
+}
+
+test "a deadline can't go back to before a representment that stands" {
+  var case = charged_back()
+  _ = case.extend(january(30))
+  _ = case.add(:representment, entry("R1", 100_00, 14))
+  expect case.check_extension(january(each(11, 13))) == :answer_would_be_late
+  expect case.extend(january(14)) == january(30)
+}
+
+test "a deadline can't reach a representment that was voided" {
+  var case = charged_back()
+  for day in [20, 14, 25] { _ = case.add(:representment, entry("R{day}", 100_00, day)) }
+  expect case.check_extension(january(each(14, 30))) == :voided_would_be_in_time
+  expect case.extend(january(13)) == january(11)
+}
+
+test "a deadline can't pass the day that its case was settled on" {
+  var case = charged_back()
+  _ = case.settle(january(14))
+  if each(true, false) { _ = case.add(:representment, entry("R1", 100_00, 5)) }
+  expect case.check_extension(january(15)) == :settled_earlier
+  expect case.extend(january(14)) == january(11)
+}
+
+test "a second chargeback and its ruling don't limit an extension" {
+  var case = charged_back_twice()
+  _ = case.rule(:won, january(7))
+  expect case.extend(january(30)) == january(11)
+  expect case.disputed_cents() == 40_00 and case.won_cents() == 25_00
+}

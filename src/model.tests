@@ -1,5 +1,5 @@
 // A slow, plain version of the book, and a small world of records to try both on. The deadline is
-// five business days, with no holidays.
+// five business days, with no holidays, unless it's been extended.
 import time { Date }
 import ./cases { Ruling }
 import ./helpers { january }
@@ -30,7 +30,11 @@ pub fn Sample.record(self) -> Record {
   Record { transaction: @transaction.name, cycle: @cycle, entry }
 }
 
-pub type Step = merge(Sample) | settle(SmallDay) | rule(Ruling, SmallDay, List<Name>)
+pub type Step =
+  | merge(Sample)
+  | settle(SmallDay)
+  | rule(Ruling, SmallDay, List<Name>)
+  | extend(SmallDay, List<Name>)
 
 pub type Verdict = new_case | new_cycle | duplicate | voided | rejected
 
@@ -39,7 +43,9 @@ pub data Model {
   voided: List<Record> = [],
   holidays_through: Date? = none,
   won_by_settling: Map<Id, Int> = Map(),
+  settled_on: Map<Id, Date> = Map(),
   rulings: Map<Id, Ruling> = Map(),
+  extensions: Map<Id, Date> = Map(),
 }
 
 pub fn Model.add(edit self, sent: Record) -> Verdict {
@@ -74,7 +80,13 @@ pub fn Model.settle(edit self, date: Date) -> List<(Id, Int)>? {
   var won = List<(Id, Int)>()
   for Record { transaction, entry, .. } in @standing.filter(kept => kept.cycle is :chargeback) {
     cents = entry.cents - (@standing_entry(transaction, :representment)?.cents else 0)
-    if cents > 0 and has_five_days(entry.date, date) and not @won_by_settling.has(transaction) {
+    is_due = match @extensions.get(transaction) {
+      some(deadline) => deadline <= date
+      none => has_five_days(entry.date, date)
+    }
+
+    if cents > 0 and is_due and not @won_by_settling.has(transaction) {
+      @settled_on[transaction] = date
       @won_by_settling[transaction] = cents
       won.push((transaction, cents))
     }
@@ -106,6 +118,39 @@ pub fn Model.rule(
   ruled
 }
 
+// Returns each transaction whose deadline changes and the one that it had, or none if the date is
+// refused.
+pub fn Model.extend(edit self, date: Date, transactions: [Id]) -> List<(Id, Date)>? {
+  var extended = copy self, changed = List<(Id, Date)>()
+  for transaction in transactions {
+    charged_back = (try @standing_entry(transaction, :chargeback)).date
+    opened_with =
+      try charged_back.through(date).first_where(day => has_five_days(charged_back, day))
+    was = extended.extensions.get(transaction) else opened_with
+    if was != date { changed.push((transaction, was)) }
+    extended.extensions[transaction] = date
+  }
+
+  if not extended.is_fair() { return none }
+
+  @extensions = extended.extensions
+  changed
+}
+
+// Whether the late representments are just the voided ones, and nothing was won early.
+fn Model.is_fair(self) -> Bool {
+  @voided.all(kept => @is_late_answer(kept))
+    and not @standing.any(kept => @is_late_answer(kept))
+    and @extensions.all((id, deadline) => @settled_on.get(id) is not some(day) or day >= deadline)
+}
+
+fn Model.is_late_answer(self, sent: Record) -> Bool {
+  if sent.cycle is not :representment { return false }
+  if @extensions.get(sent.transaction) is some(deadline) { return sent.entry.date > deadline }
+  chargeback = @standing_entry(sent.transaction, :chargeback) else panic("it has a case")
+  is_late(chargeback.date, sent.entry.date)
+}
+
 fn Model.standing_entry(self, transaction: Id, cycle: Cycle) -> Entry? {
   @standing.first_where(kept => kept.transaction == transaction and kept.cycle == cycle)?.entry
 }
@@ -119,9 +164,7 @@ fn Model.judge(self, sent: Record) -> Verdict {
     return if sent.cycle is :chargeback and is_covered { :new_case } else { :rejected }
   }
 
-  if sent.cycle is :representment and is_late(history[0].entry.date, sent.entry.date) {
-    return :voided
-  }
+  if @is_late_answer(sent) { return :voided }
 
   is_next = (latest.cycle, sent.cycle) is (:chargeback, :representment)
     | (:representment, :second_chargeback)
