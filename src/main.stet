@@ -5,7 +5,7 @@ import json
 import system
 import time { Date }
 import ./book_file
-import ./books { Book, FilesNotIn, RulingRefused }
+import ./books { Book, ExtensionRefused, FilesNotIn, RulingRefused }
 import ./cases { Ruling }
 import ./delimited { BadHeader }
 import ./feeds
@@ -22,6 +22,8 @@ type Command =
   | settle(folder: cli.File, date: Date)
   // record the card network's decision, won or lost, on these cases' second chargebacks
   | ruling(folder: cli.File, date: Date, result: Ruling, transactions: Transactions)
+  // make DATE these cases' deadline, in place of any earlier extension
+  | extend(folder: cli.File, date: Date, transactions: Transactions)
   | due(folder: cli.File)  // list what's awaiting settlement or a ruling
   // print these cases' histories, or all of them
   | show(folder: cli.File, transactions: List<Text>)
@@ -157,20 +159,39 @@ fn settle_cases(folder: Path, date: Date) -> u8 {
   0
 }
 
+fn parse_ids(transactions: [Text]) -> List<Id> {
+  transactions.map(transaction => {
+    Id.of(transaction) else fail Problem { message: "{transaction}: there's no such case" }
+  })
+}
+
 fn rule_on_cases(folder: Path, date: Date, ruling: Ruling, transactions: [Text]) -> u8 {
   claim if succeeds { change_book returned _ }
   claim never uses files except [files.read, io.lock, io.save]
 
-  ids = transactions.map(transaction => {
-    Id.of(transaction) else fail Problem { message: "{transaction}: there's no such case" }
-  })
-
+  ids = parse_ids(transactions)
   change_book(folder, (edit book) => {
     ruled = book.rule(ruling, date, ids) catch RulingRefused { transaction, reason } {
       fail Problem { message: "{transaction}: {reason.message}" }
     }
 
     report.of_ruling(ruling, ruled, book)
+  })
+
+  0
+}
+
+fn extend_cases(folder: Path, date: Date, transactions: [Text]) -> u8 {
+  claim if succeeds { change_book returned _ }
+  claim never uses files except [files.read, io.lock, io.save]
+
+  ids = parse_ids(transactions)
+  change_book(folder, (edit book) => {
+    extended = book.extend(date, ids) catch ExtensionRefused { transaction, reason } {
+      fail Problem { message: "{transaction}: {reason.message}" }
+    }
+
+    report.of_extension(extended, book)
   })
 
   0
@@ -215,6 +236,7 @@ fn run(command: Command) -> u8 {
     :settle(folder, date) => settle_cases(folder.path(), date)
     :ruling(folder, date, ruling, transactions) =>
       rule_on_cases(folder.path(), date, ruling, transactions)
+    :extend(folder, date, transactions) => extend_cases(folder.path(), date, transactions)
     :due(folder) => list_due(folder.path())
     :show(folder, transactions) => show_cases(folder.path(), transactions)
   }

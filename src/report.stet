@@ -1,7 +1,7 @@
 // The text that people read.
 import time { Date }
 import unicode
-import ./books { Book, Part }
+import ./books { Book, Extension, Part }
 import ./cases { Case, Ruling }
 import ./fields { format_cents }
 import ./merge { Decision, Merged }
@@ -78,6 +78,17 @@ pub fn of_ruling(ruling: Ruling, take ruled: List<Part>, book: Book) -> Text {
   parts_table("Ruled {ruling.name}", ruled) + summary(book)
 }
 
+pub fn of_extension(take extended: List<Extension>, book: Book) -> Text {
+  extended.sort_by(extension => extension.transaction[..])
+  rows = extended.map(extension => {
+    case = book.cases[extension.transaction]
+    entry_row(extension.transaction, Entry { ..case.chargeback, date: case.deadline })
+      + ["was {extension.replaced}"]
+  })
+
+  titled_table("Extended", rows, [:left, :left, :right]) + summary(book)
+}
+
 // Lists everything that's in dispute.
 pub fn of_due(book: Book) -> Text {
   parts_table("Awaiting settlement", book.awaiting_settlement())
@@ -117,7 +128,9 @@ pub fn of_case(transaction: Id, case: Case) -> Text {
   }
 
   state = if case.is_open() { "{format_cents(case.disputed_cents())} in dispute" } else { "closed" }
-  heading = "{transaction}: {state}, deadline {case.deadline}{won_ending(case.won_cents())}"
+  extension = if case.extended_from is some(original) { " (extended from {original})" } else { "" }
+  heading =
+    "{transaction}: {state}, deadline {case.deadline}{extension}{won_ending(case.won_cents())}"
   "{heading}\n{indented_table(rows, [:left, :left, :right])}"
 }
 
