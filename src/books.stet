@@ -294,7 +294,13 @@ pub fn Book.extend(edit self, date: Date, transactions: [Id]) -> List<Extension>
   }
 
   var extended = List<Extension>()
-  for transaction in transactions {
+  for at, transaction in transactions {
+    invariant @won_cents() == (old self).won_cents()
+    invariant every id, was in old @cases {
+      @cases.get(id) is some(case)
+        and if transactions[..at].has(id) { case.is_extended_from(was, date) } else { case == was }
+    }
+
     replaced = @cases[transaction].extend(date) else continue
     extended.push(Extension { transaction, replaced })
   }
