@@ -301,6 +301,7 @@ pub fn Book.extend(edit self, date: Date, transactions: [Id]) -> List<Extension>
         and if transactions[..at].has(id) { case.is_extended_from(was, date) } else { case == was }
     }
 
+    // allow(slow-guard): it only looks through this case's own history.
     replaced = @cases[transaction].extend(date) else continue
     extended.push(Extension { transaction, replaced })
   }
@@ -344,6 +345,8 @@ pub fn deciding_changes_no_outcome(
   is_alike =
     outcomes.0 == outcomes.1 or outcomes is (:new_cycle | :taken_back, :new_cycle | :taken_back)
   prove is_alike
+
+  // The other cases are untouched, which leaves only the record's own to compare.
   prove every other: Id {
     other == record.transaction
       or (first.cases.get(other) == (old decided).cases.get(other)
