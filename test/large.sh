@@ -85,6 +85,13 @@ grep -q 'PAC-short: .*trailer.* 100000, but it has 99999$' error
 "$PROGRAM" merge book PAC-whole > report
 grep -qx 'New cases: 100000' report
 
+# Half of those get longer to answer, and a mistyped date is put right.
+"$PROGRAM" extend book 2072-01-21 $(seq -f Q%.0f 0 2 99998) > report
+grep -qx 'Extended: 50000' report
+"$PROGRAM" extend book 2027-01-21 $(seq -f Q%.0f 0 2 99998) > report
+test "$(grep -c 'was 2072-01-21$' report)" = 50000
+test "$("$PROGRAM" show book | grep -c 'deadline 2027-01-21 (extended from 2027-01-19)$')" = 50000
+
 # Every case is decided: those that were never answered in time, and those that came back.
 test "$("$PROGRAM" due book | grep -v '^ ')" = 'Awaiting settlement: 151000
 Awaiting a ruling: 50000
