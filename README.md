@@ -1,6 +1,6 @@
 # Chargeback Feed Merger
 
-Reads several acquirers' daily chargeback files at once into one case book, keyed by card transaction. It tells a second-cycle chargeback from a duplicate, voids representments that are dated after their deadline, and reports what became of every record. It also settles what nobody answered, records the card network's rulings, and lists what's due.
+Reads several acquirers' daily chargeback files at once into one case book, keyed by card transaction. It tells a second-cycle chargeback from a duplicate, voids representments that are dated after their deadline, and reports what became of every record. It also settles what nobody answered, records the card network's rulings and extensions, and lists what's due.
 
 ## Running it
 `stet build` writes the program to tmp/main. A book lives in a folder, beside its settings.json:
@@ -11,6 +11,7 @@ Reads several acquirers' daily chargeback files at once into one case book, keye
     tmp/main due tmp/book                          # what's awaiting settlement or a ruling
     tmp/main settle tmp/book 2027-01-20            # win what nobody answered by then
     tmp/main ruling tmp/book 2027-01-21 won T1001  # or lost, for its second chargeback
+    tmp/main extend tmp/book 2027-02-05 T1001      # the network has given longer to answer
     tmp/main show tmp/book T1001                   # one case's history
     tmp/main show tmp/book                         # every case, and the total
 
@@ -22,6 +23,14 @@ A case's *unanswered part* is its chargeback, less any representment that stands
 - `due FOLDER` only lists the parts that are in dispute, by date and then by transaction. An unanswered part's date is its deadline.
 
 Like `merge`, `settle` and `ruling` print their report and then save, and are safe to run again. What's won is at the end of each `Book:` line, and `show` lists what was won, taken back and ruled after a case's records. Books from before these commands open with nothing won, but the older program can't open a book that this one has saved.
+
+`extend FOLDER DATE TRANSACTIONS...` makes DATE each case's deadline, even on a weekend or a holiday, and reports and saves as `ruling` does. It replaces any earlier extension, and passes over a case that has that deadline already. `show` then gives the deadline that the case opened with too. Older books open with nothing extended, but the older program can't open a book while it has an extended case. The whole run is refused if a transaction has no case, or if DATE is:
+- before the deadline that the case opened with
+- before its representment that stands, which would then be late
+- on or after one of its voided representments, which would then be in time
+- after the date that it was settled on, since it would then have been won early
+
+So enter an extension before you merge a later answer or settle the case.
 
 | Exit code | Meaning |
 |-|-|
@@ -57,7 +66,7 @@ The proofs are about calls that finish. That none panics is only tested.
 - A record is a duplicate exactly when a case's history has one with the same acquirer, reference, cycle and amount. It then changes nothing, whatever its date and transaction.
 - A case moves forward one cycle at a time, a second chargeback only follows a representment that stands, and a fair next step is always accepted.
 - A representment on a case, unless it's a duplicate, is voided exactly when it's dated after the deadline.
-- The deadline is the set number of business days after the chargeback. Those are Monday to Friday, apart from the settings' holidays.
+- The deadline that a case opens with is the set number of business days after the chargeback. Those are Monday to Friday, apart from the settings' holidays.
 - No case opens with a deadline after `holidays_through`. A new transaction's chargeback, unless it's a duplicate, opens its case if the deadline is on that day or before.
 - A record that's accepted or voided is kept in its case with exactly the acquirer, reference, amount and date that it came with. Nothing else in that case changes, apart from a note of what's taken back, and no other case does.
 
@@ -67,8 +76,15 @@ The proofs are about calls that finish. That none panics is only tested.
 - A ruling moves exactly the second chargebacks of the cases that it names. No record or settling decides one. The result that was entered last stands, and the same result again changes nothing.
 - Settling is refused exactly when its date is after every record, and a ruling exactly when one of its cases has no second chargeback by its date. The book is then as it was.
 - What's been won, taken back or ruled is only ever added to a case's history, with its date and its amount at the time.
-- Settling and rulings never change whether a record is accepted, a duplicate, voided or rejected.
+- Settling and rulings never change whether a record is accepted, a duplicate, voided or rejected. That's for the same deadlines: a settled case may be refused an extension.
 - The rows that `settle`, `ruling`, `due` and `show` print are only tested, and so is handing the command line to the book.
+
+**Extensions.**
+- No case's deadline is ever earlier than the one that it opened with. No record, settling or ruling changes either of those.
+- An extension sets the deadline of exactly the cases that it names. Nothing else in them changes, no other case does, and no money moves.
+- It's refused exactly when a transaction has no case or for one of the four dates above. The book is then as it was.
+- Whatever is extended, no representment that stands is after its case's deadline, every voided one is, and nothing was won by settling before it.
+- The rows that `extend` prints are only tested, and so is handing the command line to the book.
 
 **The files.** Cutting a file into lines, finding its header and reading one line's fields are only tested. For the lines after any header, these are proved:
 - A line that's a record by itself is read as that record, once. But if it's inside a quoted cell of a valid row, it's listed as unreadable instead.
@@ -81,11 +97,11 @@ The proofs are about calls that finish. That none panics is only tested.
 
 **Saving.**
 - What's written for a book has exactly its cases and total, and a book that loads has exactly its file's. That a saved book is never refused is only tested.
-- Only `merge`, `settle` and `ruling` change a file. Each takes the lock before it reads the book, and saves once, after its report has been written.
+- Only `merge`, `settle`, `ruling` and `extend` change a file. Each takes the lock before it reads the book, and saves once, after its report has been written.
 - They only exit with 0 or 1 if the book was saved, and `merge` exits with 0 exactly when it has no rejected record or unreadable line to report.
 
 ## What's tested, or checked at run time
-- **Tested:** reading the settings, handing each record to the book, and the report's contents. The book and the report are compared with a plain model on generated records, over several days. So are the amounts that are won, ruled and due, with settling and rulings between the records.
+- **Tested:** reading the settings, handing each record to the book, and the report's contents. The book and the report are compared with a plain model on generated records, over several days. So are the amounts that are won, ruled and due, with settling, rulings and extensions between the records.
 - **Tested on generated notes and names:** in a valid file, each row is read exactly as it was sent, or is reported. An ordinary address doesn't hold a row up. An accent in a fixed-width line doesn't change its amount, whether it's padded by bytes or by characters.
 - **Tested on damaged files:** with a `trailer`, a file that's cut at any byte before that ends, or has lost any of its records, leaves the book as it was. Without one, with stray quotes, changed bytes and damaged line endings on any lines, each record is read or its line is reported. Finding a damaged record inside a quoted cell or a header depends on what it looks like (NOTES.md), so a small piece of one can be missed. None is looked for in the unused columns of a fixed-width line of the right length. A digit that has changed to another isn't noticed, and without a `trailer`, nor is a line that's missing altogether.
 - **Tested in simulation:** every record reaches the book once, in the same order whichever file is read fastest, and the total adds up after every step. Two runs at once lose nothing. A kill, a power cut or a failing disk leaves the old book or the new one.
