@@ -58,13 +58,13 @@ The book and the files are held in memory. A million records take about 5 second
 **A delimited file that's cut short can go unnoticed,** and so can a fixed-width one with no `trailer`. That happens if it's cut at the end of a line, or with `omits_last_line_ending`, even partway along one.
 
 ## What's proved
-The proofs are about calls that finish. That none panics is only tested.
+The proofs are about calls that finish. That none panics is only tested. So are handing the command line and the files' records to the book, the rows that each command prints, and passing its exit code on.
 
 **The book.** These hold for every book, and every record that's added to it:
-- The total disputed amount is the sum of the open cases. A chargeback of either cycle adds exactly its amount, and a representment takes exactly its own out of that total, or out of what's won if its case is settled. No other record moves money.
+- The total disputed amount is the sum of the open cases. An accepted chargeback of either cycle adds exactly its amount, and an accepted representment takes exactly its own out of that total, or out of what's won if its case is settled. No other record moves money.
 - No case has more in dispute than was charged back, or less than nothing.
 - A record is a duplicate exactly when a case's history has one with the same acquirer, reference, cycle and amount. It then changes nothing, whatever its date and transaction.
-- A case moves forward one cycle at a time, a second chargeback only follows a representment that stands, and a fair next step is always accepted.
+- A case moves forward one cycle at a time, and a second chargeback only follows a representment that stands. A case's next step is always accepted, unless it's a duplicate, is late, is dated before what it answers, or is for more.
 - A representment on a case, unless it's a duplicate, is voided exactly when it's dated after the deadline.
 - The deadline that a case opens with is the set number of business days after the chargeback. Those are Monday to Friday, apart from the settings' holidays.
 - No case opens with a deadline after `holidays_through`. A new transaction's chargeback, unless it's a duplicate, opens its case if the deadline is on that day or before.
@@ -76,29 +76,27 @@ The proofs are about calls that finish. That none panics is only tested.
 - A ruling moves exactly the second chargebacks of the cases that it names. No record or settling decides one. The result that was entered last stands, and the same result again changes nothing.
 - Settling is refused exactly when its date is after every record, and a ruling exactly when one of its cases has no second chargeback by its date. The book is then as it was.
 - What's been won, taken back or ruled is only ever added to a case's history, with its date and its amount at the time.
-- Settling and rulings never change whether a record is accepted, a duplicate, voided or rejected. That's for the same deadlines: a settled case may be refused an extension.
-- The rows that `settle`, `ruling`, `due` and `show` print are only tested, and so is handing the command line to the book.
+- Settling and rulings never change whether a record is accepted, a duplicate, voided or rejected. But settling can stop a later extension, and an answer that needed it is then voided.
 
 **Extensions.**
 - No case's deadline is ever earlier than the one that it opened with. No record, settling or ruling changes either of those.
 - An extension sets the deadline of exactly the cases that it names. Nothing else in them changes, no other case does, and no money moves.
-- It's refused exactly when a transaction has no case or for one of the four dates above. The book is then as it was.
-- Whatever is extended, no representment that stands is after its case's deadline, every voided one is, and nothing was won by settling before it.
-- The rows that `extend` prints are only tested, and so is handing the command line to the book.
+- It's refused exactly when a transaction has no case, or the date is one of the four kinds listed under "Running it". The book is then as it was.
+- Even after an extension, a representment that stands is in time, a voided one is late, and no case was settled on a date before its deadline.
 
-**The files.** Cutting a file into lines, finding its header and reading one line's fields are only tested. For the lines after any header, these are proved:
+**The files.** Cutting a file into lines, finding its header, reading a row's fields and passing the results on are only tested. So is judging whether a note looks like a record, which makes even a sound row unreadable. For the lines after any header, these are proved:
 - A line that's a record by itself is read as that record, once. But if it's inside a quoted cell of a valid row, it's listed as unreadable instead.
-- A valid quoted row is never cut up, and a record only comes from the start of a row. So the text of a note isn't merged.
+- The text of a note isn't merged as a record. That's only proved for a valid row that has its line ending (or `omits_last_line_ending`), with no stray quote before it. Otherwise, a line of the note that reads as a record can be merged (REVIEWS.md).
 - No line is passed over. Each is read or listed as unreadable, unless it's blank, begins like a header or a trailer, or is part of a quoted row of several lines. Such a row is read or listed under its first line.
 - Every record from a fixed-width file is what its own line says.
 - No record comes from a fixed-width line of another length than `line_length`. Even a header or a trailer is unreadable if it has more than blanks after that byte.
 - A last line with no line ending is never read as a record, unless the settings allow it. If it isn't blank, it's listed, or the run stops for want of a trailer.
 - With a `trailer`, a file is read exactly when its last line that isn't blank is a finished trailer with the right count. A file that passes is refused once any one record's line is taken out. Cutting the count out of its columns is only tested, and so is that a refused file stops the whole run.
 
-**Saving.**
+**Saving.** That a command saves the book that it changed, and keeps the lock until then, is only tested. These are proved:
 - What's written for a book has exactly its cases and total, and a book that loads has exactly its file's. That a saved book is never refused is only tested.
 - Only `merge`, `settle`, `ruling` and `extend` change a file. Each takes the lock before it reads the book, and saves once, after its report has been written.
-- They only exit with 0 or 1 if the book was saved, and `merge` exits with 0 exactly when it has no rejected record or unreadable line to report.
+- They only succeed if that save did. `merge` then gives exit code 1 if it has a rejected record or an unreadable line to report, and 0 if not.
 
 ## What's tested, or checked at run time
 - **Tested:** reading the settings, handing each record to the book, and the report's contents. The book and the report are compared with a plain model on generated records, over several days. So are the amounts that are won, ruled and due, with settling, rulings and extensions between the records.
