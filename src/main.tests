@@ -1,4 +1,6 @@
 // These tests run the real main on a simulated machine.
+import file_details
+import sim
 import server/scenarios {
   CommandResult, check_all_or_nothing, check_concurrent, read_file, run_command, start_command,
   write_file,
@@ -824,6 +826,68 @@ test "deciding takes turns with every other command" with scenarios {
 
 test "whatever fails while deciding, the book is the old one or the new one" with scenarios {
   with_old_book(() => check_all_or_nothing(deciding_command()))
+}
+
+type Replacement = link_is_repointed | folders_are_swapped
+
+// Makes `book` lead to the folder `other`. The one that it led to is then `first`.
+fn replace_folder(how: Replacement) {
+  match how {
+    :link_is_repointed => {
+      file_details.make_symlink("other", "next")
+      io.rename("next", "book")
+    }
+    :folders_are_swapped => {
+      io.rename("book", "first")
+      io.rename("other", "book")
+    }
+  }
+}
+
+// Returns what `command` makes of a book in a folder that nothing disturbs.
+fn book_after(command: Str, settings: [u8], book: [u8]) -> List<u8> {
+  write_file("alone/settings.json", settings)
+  write_file("alone/book.json", book)
+  expect run_command(command.replace("book", "alone")).exit_code == 0
+  io.read("alone/book.json")
+}
+
+test "whenever its folder is replaced, a run changes only the book that it read, or neither"
+    with scenarios {
+  command = if each(true, false) { "merge book PAC3" } else { deciding_command() }
+  how = each(Replacement.all)
+  operation = each(1..=40)
+  other_settings = example_settings.replace(`"response_days": 10`, `"response_days": 5`)
+  other_book = old_book.replace("T10", "T11")
+  with_old_book(() => {
+    write_file("PAC3", "450T8        R8        20270104000000006000\nTRL1\n")
+    write_file("other/settings.json", other_settings)
+    write_file("other/book.json", other_book)
+    if how is :link_is_repointed {
+      io.rename("book", "first")
+      file_details.make_symlink("first", "book")
+    }
+
+    first_changed = book_after(command, example_settings, old_book)
+    other_changed = book_after(command, other_settings, other_book)
+    (run, replaced) = sim.pause_at_file_operation(
+      operation,
+      1m,
+      () => run_command(command),
+      _ => replace_folder(how),
+    )
+
+    if operation == 40 { expect replaced is none }  // So no operation was left out.
+    if replaced is none { return }
+
+    (first, other) = (io.read("first/book.json"), io.read("book/book.json"))
+    if run.exit_code == 0 {
+      expect (first == first_changed and other == other_book)
+        or (first == old_book and other == other_changed)
+    } else {
+      expect run.exit_code == 2 and first == old_book and other == other_book
+    }
+  })
 }
 
 test "only merge starts a book, and nothing uses a damaged one" with scenarios {
