@@ -22,6 +22,7 @@
 14. Settling and rulings never change whether a record is accepted, a duplicate, voided or rejected.
 15. `extend` changes only the named cases, and a refused run changes none.
 16. No case's deadline is ever earlier than the one that it opened with.
+17. A run never overwrites another folder's book.
 
 ## Other rules
 - The team sets the number of days and the holidays. Without `holidays_through`, the list is taken to be complete.
@@ -59,3 +60,4 @@
 - A `Book:` line, or a case's first line in `show`, only gives what's won if that's above zero.
 - There are no corrections: a record that's in the book stays as it was sent, and no command undoes a `settle`. A book that's edited by hand is at the team's own risk.
 - `merge`, `settle`, `ruling` and `extend` wait for each other on the same folder. Only `merge` reads the settings.
+- settings.json and book.json may be links to files in their folder. A command that saves refuses a link that leaves the folder, even if it comes back, and an absolute one to a book that doesn't exist yet.

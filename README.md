@@ -32,6 +32,8 @@ Like `merge`, `settle` and `ruling` print their report and then save, and are sa
 
 So enter an extension before you merge a later answer or settle the case.
 
+If FOLDER is replaced during a run, by repointing a link or by `mv`, the run saves into the folder that it read, wherever that is by then. Or it stops with exit code 2, and changes neither book.
+
 | Exit code | Meaning |
 |-|-|
 | 0 | All is well. There may be duplicates and voided representments. |
@@ -96,13 +98,14 @@ The proofs are about calls that finish. That none panics is only tested. So are 
 **Saving.** That a command saves the book that it changed, and keeps the lock until then, is only tested. These are proved:
 - What's written for a book has exactly its cases and total, and a book that loads has exactly its file's. That a saved book is never refused is only tested.
 - Only `merge`, `settle`, `ruling` and `extend` change a file. Each takes the lock before it reads the book, and saves once, after its report has been written.
+- Each holds its folder open, and only saves to a name that it has read in that same open folder.
 - They only succeed if that save did. `merge` then gives exit code 1 if it has a rejected record or an unreadable line to report, and 0 if not.
 
 ## What's tested, or checked at run time
 - **Tested:** reading the settings, handing each record to the book, and the report's contents. The book and the report are compared with a plain model on generated records, over several days. So are the amounts that are won, ruled and due, with settling, rulings and extensions between the records.
 - **Tested on generated notes and names:** in a valid file, each row is read exactly as it was sent, or is reported. An ordinary address doesn't hold a row up. An accent in a fixed-width line doesn't change its amount, whether it's padded by bytes or by characters.
 - **Tested on damaged files:** with a `trailer`, a file that's cut at any byte before that ends, or has lost any of its records, leaves the book as it was. Without one, with stray quotes, changed bytes and damaged line endings on any lines, each record is read or its line is reported. Finding a damaged record inside a quoted cell or a header depends on what it looks like (NOTES.md), so a small piece of one can be missed. None is looked for in the unused columns of a fixed-width line of the right length. A digit that has changed to another isn't noticed, and without a `trailer`, nor is a line that's missing altogether.
-- **Tested in simulation:** every record reaches the book once, in the same order whichever file is read fastest, and the total adds up after every step. Two runs at once lose nothing. A kill, a power cut or a failing disk leaves the old book or the new one.
+- **Tested in simulation:** every record reaches the book once, in the same order whichever file is read fastest, and the total adds up after every step. Two runs at once lose nothing. A kill, a power cut or a failing disk leaves the old book or the new one. Whenever its folder is replaced, a run changes only the book that it read, or neither.
 - **Checked on every load:** a book.json is refused and left alone if its total is wrong, two cases share a record, or a case has a cycle, a date or an amount that the rules above don't allow. Its deadlines aren't counted again.
 
 NOTES.md has the finer rules.

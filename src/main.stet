@@ -1,5 +1,6 @@
 // The command line, and all reading and writing of files.
 import cli
+import file_details
 import io
 import json
 import system
@@ -36,6 +37,9 @@ type Transactions = List<Text> where it.size > 0
 // Nothing else changes a file.
 claim never uses files except [files.read, merge_files, change_book]
 
+// A save only goes to a name that the run has read, in the very same open folder.
+claim before io.Folder.save(folder, name, _, _, _) { io.Folder.read(folder, name) called }
+
 // A reason to stop, in words for the user.
 data Problem { message: Text }
 
@@ -43,21 +47,59 @@ Problem is Shown {
   fn text(self) -> LogLine { system.unquoted_line(@message) }
 }
 
-fn load_settings(folder: Path) -> Settings {
-  settings_file.decode(io.read("{folder}/settings.json")) catch json.Error(e) {
+// FOLDER, held open. A link may be repointed or a folder moved during a run, so a command that
+// saves doesn't go by its path again.
+data HeldFolder { path: Path, handle: io.Folder }
+
+fn HeldFolder.open(path: Path) -> HeldFolder {
+  HeldFolder { path, handle: io.Folder.open_to_edit("{path}/") }
+}
+
+// Returns the file's path below the folder, without links, since an open folder follows none.
+// They're followed by way of FOLDER's path, so that has to lead here still.
+fn HeldFolder.find(self, name: Str) -> Text {
+  target = @follow_links(name) catch e { fail @handle.error(name, e.reason) }
+  if io.stat(@path) is some(now) and @handle.stat() is some(held) and now.is_same_file(held) {
+    return target
+  }
+
+  fail Problem { message: "the folder was replaced during the run, so no book has changed" }
+}
+
+fn HeldFolder.follow_links(self, name: Str) -> Text {
+  file_details.resolve_inside_text(@path, name, :follow) catch io.Error { reason: :missing, .. } {
+    // It's a link to nothing, as book.json may be before the first merge.
+    target = system.decode_file_name(file_details.link_target_in(@handle, name))
+    file_details.resolve_inside_text(@path, target, :follow)
+  }
+}
+
+// A name in an open folder, which stays the same place whatever is moved around it.
+data Place { folder: io.Folder, name: Text }
+
+fn HeldFolder.into_book_place(take self) -> Place {
+  target = @find("book.json")
+  match target.cut_last('/') {
+    (subfolder, some(name)) => Place { folder: @handle.subfolder(subfolder), name }
+    (name, none) => Place { folder: take @handle, name }
+  }
+}
+
+fn load_settings(folder: HeldFolder) -> Settings {
+  settings_file.decode(folder.handle.read(folder.find("settings.json"))) catch json.Error(e) {
     fail Problem { message: "settings.json: {e}" }
   }
 }
 
-fn load_book(folder: Path) -> Book? {
-  contents = io.read("{folder}/book.json") catch io.Error { reason: :missing, .. } { return none }
+fn load_book(read_file: fn() -> List<u8> fails io.Error) -> Book? {
+  contents = read_file() catch io.Error { reason: :missing, .. } { return none }
   book_file.decode(contents) catch e {
     fail Problem { message: "book.json is damaged: {e.reason}" }
   }
 }
 
-fn load_existing_book(folder: Path) -> Book {
-  load_book(folder) else fail Problem { message: "there's no book.json in that folder" }
+fn load_existing_book(read_file: fn() -> List<u8> fails io.Error) -> Book {
+  load_book(read_file) else fail Problem { message: "there's no book.json in that folder" }
 }
 
 fn read_feed(file: cli.File, settings: Settings) -> feeds.Feed {
@@ -87,15 +129,15 @@ fn print_before_saving(text: Str) {
   }
 }
 
-fn merge_files(folder: Path, files: [cli.File]) -> u8 {
+fn merge_files(path: Path, files: [cli.File]) -> u8 {
   // Once the book is saved, these records are duplicates, so a lost report couldn't be made again.
-  claim before io.save(_, _, _) { io.write_stdout returned _ }
+  claim before io.Folder.save(_, _, _, _, _) { io.write_stdout returned _ }
 
   // The book is read under the lock, and replaced in one step. A run only succeeds if it's saved.
-  claim before load_book(_) { io.lock returned _ }
-  claim io.save.calls.size <= 1
-  claim if succeeds { io.save returned _ }
-  claim never uses files except [files.read, io.lock, io.save]
+  claim before load_book(_) { io.Folder.lock returned _ }
+  claim io.Folder.save.calls.size <= 1
+  claim if succeeds { io.Folder.save returned _ }
+  claim never uses files except [files.read, io.Folder.open_to_edit, io.Folder.lock, io.Folder.save]
 
   // Exit code 0 means that the report has no unreadable line and no rejected record.
   claim if succeeds {
@@ -104,10 +146,13 @@ fn merge_files(folder: Path, files: [cli.File]) -> u8 {
     }
   }
 
+  // A mistyped FOLDER is reported as one that has no settings.
+  folder = HeldFolder.open(path) catch e { fail io.error("{path}/settings.json", e.reason) }
   settings = load_settings(folder)
   calendar = settings.calendar()
-  _lock = io.lock("{folder}/")
-  var book = load_book(folder) else Book()
+  _lock = folder.handle.lock()
+  place = folder.into_book_place()
+  var book = load_book(() => place.folder.read(place.name)) else Book()
 
   merged = merge.merge(
     files.size,
@@ -116,7 +161,7 @@ fn merge_files(folder: Path, files: [cli.File]) -> u8 {
   )
 
   print_before_saving(report.of_merge(merged, files.map(file => copy file.text()), book))
-  io.save("{folder}/book.json", book_file.encode(book)) catch e {
+  place.folder.save(place.name, book_file.encode(book)) catch e {
     fail Problem { message: "the book may not be saved, so merge these files again: {e}" }
   }
 
@@ -124,24 +169,26 @@ fn merge_files(folder: Path, files: [cli.File]) -> u8 {
 }
 
 // Changes a book that exists, as carefully as a merge does. `change` returns the report.
-fn change_book<E>(folder: Path, change: fn(edit Book) -> Text fails E) {
-  claim before load_book(_) { io.lock returned _ }
-  claim before io.save(_, _, _) { io.write_stdout returned _ }
-  claim io.save.calls.size <= 1
-  claim if succeeds { io.save returned _ }
+fn change_book<E>(path: Path, change: fn(edit Book) -> Text fails E) {
+  claim before load_book(_) { io.Folder.lock returned _ }
+  claim before io.Folder.save(_, _, _, _, _) { io.write_stdout returned _ }
+  claim io.Folder.save.calls.size <= 1
+  claim if succeeds { io.Folder.save returned _ }
 
-  _lock = io.lock("{folder}/")
-  var book = load_existing_book(folder)
+  folder = HeldFolder.open(path)
+  _lock = folder.handle.lock()
+  place = folder.into_book_place()
+  var book = load_existing_book(() => place.folder.read(place.name))
 
   print_before_saving(change(edit book))
-  io.save("{folder}/book.json", book_file.encode(book)) catch e {
+  place.folder.save(place.name, book_file.encode(book)) catch e {
     fail Problem { message: "the book may not be saved, so run this command again: {e}" }
   }
 }
 
 fn settle_cases(folder: Path, date: Date) -> u8 {
   claim if succeeds { change_book returned _ }
-  claim never uses files except [files.read, io.lock, io.save]
+  claim never uses files except [files.read, io.Folder.open_to_edit, io.Folder.lock, io.Folder.save]
 
   change_book(folder, (edit book) => {
     won = book.settle(date) catch FilesNotIn { latest_record } {
@@ -167,7 +214,7 @@ fn parse_ids(transactions: [Text]) -> List<Id> {
 
 fn rule_on_cases(folder: Path, date: Date, ruling: Ruling, transactions: [Text]) -> u8 {
   claim if succeeds { change_book returned _ }
-  claim never uses files except [files.read, io.lock, io.save]
+  claim never uses files except [files.read, io.Folder.open_to_edit, io.Folder.lock, io.Folder.save]
 
   ids = parse_ids(transactions)
   change_book(folder, (edit book) => {
@@ -183,7 +230,7 @@ fn rule_on_cases(folder: Path, date: Date, ruling: Ruling, transactions: [Text])
 
 fn extend_cases(folder: Path, date: Date, transactions: [Text]) -> u8 {
   claim if succeeds { change_book returned _ }
-  claim never uses files except [files.read, io.lock, io.save]
+  claim never uses files except [files.read, io.Folder.open_to_edit, io.Folder.lock, io.Folder.save]
 
   ids = parse_ids(transactions)
   change_book(folder, (edit book) => {
@@ -201,14 +248,14 @@ fn extend_cases(folder: Path, date: Date, transactions: [Text]) -> u8 {
 fn list_due(folder: Path) -> u8 {
   claim never uses files except [files.read]
 
-  io.write_stdout(report.of_due(load_existing_book(folder)))
+  io.write_stdout(report.of_due(load_existing_book(() => io.read("{folder}/book.json"))))
   0
 }
 
 fn show_cases(folder: Path, transactions: [Text]) -> u8 {
   claim never uses files except [files.read]
 
-  book = load_existing_book(folder)
+  book = load_existing_book(() => io.read("{folder}/book.json"))
   if transactions.is_empty() {
     io.with_stdout(print => {
       for transaction, case in book.cases { print(report.of_case(transaction, case)) }

@@ -890,6 +890,20 @@ test "whenever its folder is replaced, a run changes only the book that it read,
   })
 }
 
+test "the settings and the book may be links to files in their folder" with scenarios {
+  target: Path = if each(true, false) { "2027.json" } else { "years/2027.json" }
+  with_tool(() => {
+    io.make_folders("book/years")
+    io.rename("book/settings.json", "book/years/settings.json")
+    file_details.make_symlink("years/settings.json", "book/settings.json")
+    file_details.make_symlink(target, "book/book.json")
+    expect run_command("merge book northbank-1").exit_code == 0
+    expect run_command("extend book 2027-01-23 T1").exit_code == 0
+    expect run_command("due book").stdout.contains("T1  2027-01-23")
+    expect file_details.link_target("book/book.json").ends_with("2027.json")
+  })
+}
+
 test "only merge starts a book, and nothing uses a damaged one" with scenarios {
   command = each(
     "due book",

@@ -16,7 +16,6 @@ merge_during() {
   chargeback "$2" > piped
   timeout 20 sh -c "exec > northbank-pipe; $3; cat piped" &
   timeout 20 "$PROGRAM" merge "$1" northbank-pipe > report
-  wait $!
 }
 
 mkfifo northbank-pipe
@@ -31,3 +30,10 @@ test "$(cases old)" = 'OLD T1'
 merge_during old T2 'mv old aside; mv new old'
 test "$(cases old)" = NEW
 test "$(cases aside)" = 'OLD T1 T2'
+
+# The folder that was read is gone, and a backup has its name.
+code=0
+merge_during old T3 'rm -r old; cp -r aside old' 2> error || code=$?
+test "$code" = 2
+test "$(cases old)" = 'OLD T1 T2'
+wait
