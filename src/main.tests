@@ -215,6 +215,36 @@ test "a record that's quoted in a note doesn't close a case" with scenarios {
   })
 }
 
+test "a note doesn't close a case if its row has no line ending, either" with scenarios {
+  with_tool(() => {
+    write_file(
+      "northbank-1",
+      """
+        txn_id,arn,type,amount,date,merchant
+        T1,R1,CB1,100.00,2027-01-04,x
+        T2,R2,CB1,5.00,2027-01-05,"Customer forwarded this:
+        T1,R1,REP,100.00,2027-01-06,x
+        please check"
+        """,
+    )
+    report = """
+      New cases: 1
+        T1  chargeback  2027-01-04  100.00  northbank  R1  northbank-1:2
+      New cycles: 0
+      Duplicates: 0
+      Voided: 0
+      Rejected: 0
+      Unreadable lines: 3
+        northbank-1:3  it has no line ending, so the file may have been cut short
+        northbank-1:4  it has no line ending, so the file may have been cut short
+        northbank-1:5  it has no line ending, so the file may have been cut short
+      Book: 1 case, 1 open, 100.00 in dispute
+
+      """
+    expect run_command("merge book northbank-1") == CommandResult { exit_code: 1, stdout: report }
+  })
+}
+
 test "a file that can't be read stops the whole run" with scenarios {
   with_tool(() => {
     write_file("northbank-3", "txn_id,arn\n")
