@@ -1,7 +1,7 @@
 // Writes valid delimited files whose notes hold any text, since merchants and cardholders write
 // them, and checks what becomes of each row.
 import csv
-import ./feeds { Feed, Row }
+import ./feeds { BadLine, Feed, Row }
 import ./fields { AmountFormat }
 import ./helpers { january, sender }
 import ./records { Entry, Record }
@@ -18,6 +18,8 @@ table Piece      | text: Str {
   record         | "T0,R0,REP,1.00,2027-01-05,"
   record_on_line | "\nT0,R0,REP,1.00,2027-01-05,\n"
 }
+
+fn text_of(note: [Piece]) -> Text { note.map(piece => piece.text).join("") }
 
 // Writes a chargeback for each note, and returns the file and the rows that are in it.
 fn write_rows(notes: [Text], amounts: AmountFormat) -> (Text, List<Row>) {
@@ -38,7 +40,7 @@ fn write_rows(notes: [Text], amounts: AmountFormat) -> (Text, List<Row>) {
 test "whatever the notes say, only what was sent is read, and the rest is reported" (
   notes: List<List<Piece>>,
 ) {
-  (file, sent) = write_rows(notes.map(pieces => pieces.map(piece => piece.text).join("")), :point)
+  (file, sent) = write_rows(notes.map(note => text_of(note)), :point)
   feed = feeds.parse(file, sender("northbank-"))
   for row in feed.rows { expect sent.has(row) }
 
@@ -49,6 +51,29 @@ test "whatever the notes say, only what was sent is read, and the rest is report
     // One row's note never costs another row.
     if notes[at].all(piece => piece is :word | :quote | :lf | :crlf) { expect not is_reported }
   }
+}
+
+test "whatever a last row holds, losing its line ending costs that row's lines and nothing else" (
+  earlier: List<List<Piece>>,
+  last: List<Piece>,
+) {
+  notes = earlier.map(note => text_of(note))
+  (start, _) = write_rows(notes, :point)
+  (whole, _) = write_rows(notes + [text_of(last)], :point)
+  cut = whole.trim_end() + each("", "\r")
+
+  var acquirer = sender("northbank-")
+  var expected = feeds.parse(start, acquirer)
+  for at, line in cut.lines() {
+    if at < start.count("\n") or line.is_empty() { continue }
+    reason = "it has no line ending, so the file may have been cut short"
+    expected.bad_lines.push(BadLine { line: at + 1, reason })
+  }
+
+  expect feeds.parse(cut, acquirer) == expected
+
+  acquirer.omits_last_line_ending = true
+  expect feeds.parse(cut, acquirer) == feeds.parse(whole, acquirer)
 }
 
 table Place   | text: Str {
