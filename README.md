@@ -53,11 +53,13 @@ The book and the files are held in memory. A million records take about 5 second
 | `dates` | A pattern with YYYY, MM and DD, such as `DD.MM.YYYY`. |
 | `amounts` | `point` (1234.50), `comma` (1234,50) or `cents` (123450). |
 | `cycles` | Its codes for `chargeback`, `representment` and `second_chargeback`. |
-| `omits_last_line_ending` | Set it to true if its files end without one. Otherwise such a line is taken to be cut short, and is reported as unreadable. |
+| `omits_last_line_ending` | Set it to true if its files end without one. Otherwise such a line is taken to be cut short, and is reported as unreadable. If it ends a valid row of several lines, so is each of those that isn't blank. |
 
 **Trailers.** A fixed-width layout may have a `trailer`, such as `{"prefix": "TRL", "count": {"from": 4, "to": 9}}`. Lines with that prefix are treated as those of `skip_prefixes` are. The last line that isn't blank has to be one, with its line ending unless `omits_last_line_ending` is set. What it has in the count's columns, less the spaces around it, has to be digits, and to equal the number of lines, readable or not, that aren't blank, headers or trailers. Otherwise, even for an empty file, the run stops and no file is merged. Only the count is compared, so a file that has lost one line and gained another passes.
 
 **A delimited file that's cut short can go unnoticed,** and so can a fixed-width one with no `trailer`. That happens if it's cut at the end of a line, or with `omits_last_line_ending`, even partway along one.
+
+**A note in a damaged row can be merged.** If the row is cut short before its closing quote, has the wrong number of cells or follows a stray quote, each of its lines is read by itself. One that reads as a record is then merged, though the run exits with 1.
 
 ## What's proved
 The proofs are about calls that finish. That none panics is only tested. So are handing the command line and the files' records to the book, the rows that each command prints, and passing its exit code on.
@@ -88,11 +90,11 @@ The proofs are about calls that finish. That none panics is only tested. So are 
 
 **The files.** Cutting a file into lines, finding its header, reading a row's fields and passing the results on are only tested. So is judging whether a note looks like a record, which makes even a sound row unreadable. For the lines after any header, these are proved:
 - A line that's a record by itself is read as that record, once. But if it's inside a quoted cell of a valid row, it's listed as unreadable instead.
-- The text of a note isn't merged as a record. That's only proved for a valid row that has its line ending (or `omits_last_line_ending`), with no stray quote before it. Otherwise, a line of the note that reads as a record can be merged (REVIEWS.md).
+- The text of a note isn't merged as a record. That's only proved for a row that's valid, or would be with its line ending, and has no stray quote before it.
 - No line is passed over. Each is read or listed as unreadable, unless it's blank, begins like a header or a trailer, or is part of a quoted row of several lines. Such a row is read or listed under its first line.
 - Every record from a fixed-width file is what its own line says.
 - No record comes from a fixed-width line of another length than `line_length`. Even a header or a trailer is unreadable if it has more than blanks after that byte.
-- A last line with no line ending is never read as a record, unless the settings allow it. If it isn't blank, it's listed, or the run stops for want of a trailer.
+- A last line with no line ending is never read as a record, unless the settings allow it, and nor is any of the row that it ends. If it isn't blank, it's listed, or the run stops for want of a trailer.
 - With a `trailer`, a file is read exactly when its last line that isn't blank is a finished trailer with the right count. A file that passes is refused once any one record's line is taken out. Cutting the count out of its columns is only tested, and so is that a refused file stops the whole run.
 
 **Saving.** That a command saves the book that it changed, and keeps the lock until then, is only tested. These are proved:

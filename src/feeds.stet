@@ -30,6 +30,8 @@ spec fn Feed.reads_lines_once(self, line_count: Int) -> Bool {
     and every at in 1..@rows.size { @rows[at - 1].line < @rows[at].line }
 }
 
+const no_line_ending = "it has no line ending, so the file may have been cut short"
+
 pub fn parse(contents: [u8], acquirer: Acquirer) -> Feed {
   // A line that was cut off in its amount could pass for a smaller one, so it isn't trusted.
   spec parts = (contents.strip_prefix("\u{feff}") else contents).parts('\n')
@@ -58,20 +60,20 @@ pub fn parse(contents: [u8], acquirer: Acquirer) -> Feed {
   }
 
   body = contents.strip_prefix("\u{feff}") else contents
-  var lines = body.split('\n').list()
-  unfinished = if acquirer.omits_last_line_ending { none } else { lines.pop() }
+  lines = body.split('\n').list()
+  finished = if acquirer.omits_last_line_ending { lines.size } else { lines.size - 1 }
+  unfinished = lines.get(finished)
 
   var feed = match acquirer.layout {
-    :delimited(layout) => parse_delimited(lines, layout, acquirer)
+    :delimited(layout) => parse_delimited(lines, finished, layout, acquirer)
     :fixed_width(layout) => {
-      trailers.check(lines, unfinished, layout)
-      parse_fixed_width(lines, layout, acquirer)
+      trailers.check(lines[..finished], unfinished, layout)
+      parse_fixed_width(lines[..finished], layout, acquirer)
     }
   }
 
   if unfinished is some(line) and not line.trim().is_empty() {
-    reason = "it has no line ending, so the file may have been cut short"
-    feed.add(lines.size + 1, :unreadable(reason))
+    feed.add(finished + 1, :unreadable(no_line_ending))
   }
 
   feed
@@ -109,10 +111,10 @@ fn parse_fixed_width(lines: [[u8]], layout: FixedWidth, acquirer: Acquirer) -> F
   feed
 }
 
-fn parse_delimited(lines: [[u8]], layout: Delimited, acquirer: Acquirer) -> Feed {
-  header_at = lines.find_where(line => not delimited.is_blank(line)) else return Feed {}
-  (header, header_size) = delimited.read_header(lines[header_at..], layout, acquirer)
-  parse_rows(lines, header_at + header_size, header, acquirer)
+fn parse_delimited(lines: [[u8]], finished: Size, layout: Delimited, acquirer: Acquirer) -> Feed {
+  header_at = lines[..finished].find_where(line => not delimited.is_blank(line)) else return Feed {}
+  (header, header_size) = delimited.read_header(lines[header_at..finished], layout, acquirer)
+  parse_rows(lines, header_at + header_size, finished, header, acquirer)
 }
 
 // Whether a row begins at line `at`, when the rows are read in turn from line `first`.
@@ -135,16 +137,29 @@ spec fn is_in_long_row(lines: [[u8]], first: Size, at: Int, header: Header) -> B
 // To a proof, this is none if the call doesn't return.
 fn known_row_size(header: Header, lines: [[u8]]) -> Size? { header.row_size(lines) }
 
-// Reads the lines from `first` on, which are those after the header.
-fn parse_rows(lines: [[u8]], first: Size, header: Header, acquirer: Acquirer) -> Feed {
-  claim result.reads_lines_once(lines.size)
+// Reads the lines in `first..finished`, which are those after the header that have their ending. An
+// unfinished line after them isn't read, but it may close a quote, and so say where a row begins.
+fn parse_rows(
+  lines: [[u8]],
+  first: Size,
+  finished: Size,
+  header: Header,
+  acquirer: Acquirer,
+) -> Feed {
+  require finished <= lines.size
+  claim result.reads_lines_once(finished)
 
   // A record only comes from the start of a row, and so never from the text of a note.
   claim every row in result.rows { begins_row(lines, first, row.line - 1, header) }
 
+  // No record comes from a row that isn't finished.
+  claim every row in result.rows {
+    known_row_size(header, lines[row.line - 1..]) is some(size) and row.line - 1 + size <= finished
+  }
+
   // A line that's a record by itself is read as that record. If it's part of a row of several
   // lines, it's listed instead.
-  claim every at in first..lines.size {
+  claim every at in first..finished {
     if header.read_row(lines[at], acquirer) is :record(record) {
       result.has_record(at + 1, record)
         or (result.lists(at + 1) and is_in_long_row(lines, first, at, header))
@@ -152,27 +167,27 @@ fn parse_rows(lines: [[u8]], first: Size, header: Header, acquirer: Acquirer) ->
   }
 
   // No line is passed over, unless it's blank or continues a row that began on an earlier one.
-  claim every at in first..lines.size {
+  claim every at in first..finished {
     delimited.is_blank(lines[at]) or result.mentions(at + 1) or any start in first..at {
       result.mentions(start + 1) and at < start + header.row_size(lines[start..])
     }
   }
 
   var feed = Feed {}, at = first
-  while at < lines.size {
-    invariant feed.reads_lines_once(min(at, lines.size))
+  while at < finished {
+    invariant feed.reads_lines_once(min(at, finished))
     invariant every row in feed.rows { begins_row(lines, first, row.line - 1, header) }
     invariant every later: Int {
       if begins_row(lines, at, later, header) { begins_row(lines, first, later, header) }
     }
 
-    invariant every done in first..min(at, lines.size) {
+    invariant every done in first..min(at, finished) {
       delimited.is_blank(lines[done]) or feed.mentions(done + 1) or any start in first..done {
         feed.mentions(start + 1) and done < start + header.row_size(lines[start..])
       }
     }
 
-    invariant every done in first..min(at, lines.size) {
+    invariant every done in first..min(at, finished) {
       if header.read_row(lines[done], acquirer) is :record(record) {
         feed.has_record(done + 1, record)
           or (feed.lists(done + 1) and is_in_long_row(lines, first, done, header))
@@ -181,7 +196,9 @@ fn parse_rows(lines: [[u8]], first: Size, header: Header, acquirer: Acquirer) ->
 
     size = header.row_size(lines[at..])
     row_lines = lines[at..at + size]
-    if size == 1 {
+    if at + size > finished {
+      feed.list_unfinished(lines, at, finished)
+    } else if size == 1 {
       feed.add(at + 1, header.read_row(lines[at], acquirer))
     } else if header.may_hide_record(row_lines, acquirer) {
       feed.hold_back(at + 1, at + size)
@@ -212,4 +229,19 @@ fn Feed.hold_back(edit self, first: Int, last: Int) {
 
   reason = "a quoted cell in lines {first} to {last} seems to have a record in it"
   for held in first..last + 1 { @bad_lines.push(BadLine { line: held, reason }) }
+}
+
+// Lists the lines in `first..finished` that aren't blank, of a row whose last line has no ending.
+fn Feed.list_unfinished(edit self, lines: [[u8]], first: Size, finished: Size) {
+  require finished <= lines.size
+  claim @rows == old @rows
+  claim every line: Int {
+    @lists(line)
+      == ((old self).lists(line)
+        or (first < line <= finished and not delimited.is_blank(lines[line - 1])))
+  }
+
+  for at in first..finished {
+    if not delimited.is_blank(lines[at]) { @add(at + 1, :unreadable(no_line_ending)) }
+  }
 }

@@ -166,6 +166,24 @@ test "a file that was cut short in its amount doesn't give a smaller one" {
   expect parse(cut + "50", acquirer) == Feed { rows: [good_row(2, "northbank")] }
 }
 
+test "a last row with no line ending is listed but for its blank lines" {
+  expect northbank("{opens_quote}\nSalem\"") == Feed {
+    bad_lines: [
+      BadLine { line: 2, reason: no_line_ending },
+      BadLine { line: 4, reason: no_line_ending },
+    ],
+  }
+}
+
+test "a quote that's never closed costs only its own line, even with no last line ending" {
+  feed = northbank("{opens_quote}{good_line}{good_line.trim()}")
+  expect feed.rows == [good_row(3, "northbank")]
+  expect feed.bad_lines == [
+    BadLine { line: 2, reason: "a quote isn't closed" },
+    BadLine { line: 4, reason: no_line_ending },
+  ]
+}
+
 test "damage to one line leaves it accounted for, and the next line whole" (
   position: u16,
   byte: u8,
