@@ -401,6 +401,27 @@ test "once the holidays are extended, a file can be merged again" with scenarios
   })
 }
 
+// The example's list of holidays begins after Christmas Day of 2026.
+test "an answer in time isn't voided or won if its chargeback is from before the holidays"
+    with scenarios {
+  (charged_back, answered) = each(("2026-12-21", "2027-01-06"), ("2026-01-04", "2027-01-08"))
+  with_tool(() => {
+    write_file(
+      "northbank-3",
+      header + "T3,R3,CB1,20.00,{charged_back}\nT3,R3,REP,20.00,{answered}\n",
+    )
+    run = run_command("merge book northbank-3")
+    expect run.stdout.contains("Voided: 0\n") and run.exit_code == 1
+    expect run.stdout.contains("northbank-3:2  it's dated before holidays_from\n")
+
+    // The chargeback wasn't kept, so a corrected copy isn't a duplicate.
+    write_file("northbank-4", header + "T3,R3,CB1,20.00,2027-01-04\nT3,R3,REP,20.00,{answered}\n")
+    expect run_command("merge book northbank-4").exit_code == 0
+    expect run_command("settle book {answered}").stdout
+      == "Won: 0\nBook: 1 case, 0 open, 0.00 in dispute\n"
+  })
+}
+
 test "a mistyped folder doesn't start a new book" with scenarios {
   with_tool(() => {
     expect run_command("merge boko PAC1") == stopped(`"boko/settings.json": no such file or folder`)
