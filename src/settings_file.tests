@@ -14,19 +14,21 @@ test "deadlines follow the settings' days and holidays" {
 
 type DayCount = Int where 0 <= it <= 60
 
-test "whatever holidays come after the list's end, a case only opens with its true deadline" (
-  unlisted: List<DayCount>,
+test "whatever holidays come before or after the list, a case only opens with its true deadline" (
+  before: List<DayCount>,
+  after: List<DayCount>,
 ) {
   settings = decode(example_settings)
-  later = unlisted.filter_map(days => date("2027-02-13").plus_days(days))
-  true_calendar = Calendar(settings.response_days, settings.holidays + later)
-  for day in january(1).through(date("2027-03-31")) {
+  earlier = before.filter_map(days => date("2026-12-31").plus_days(-days))
+  later = after.filter_map(days => date("2027-02-13").plus_days(days))
+  true_calendar = Calendar(settings.response_days, earlier + settings.holidays + later)
+  for day in date("2026-10-01").through(date("2027-03-31")) {
     var book = Book(), sent = record("T1", :chargeback, "R1", 100_00, 4)
     sent.entry.date = day
     _ = book.add(sent, settings.calendar())
     match book.cases.get("T1") {
       some(case) => expect true_calendar.deadline(day) == case.deadline
-      none => expect day > january(31)
+      none => expect day < january(1) or day > january(31)
     }
   }
 }
