@@ -23,12 +23,13 @@
 15. `extend` changes only the named cases, and a refused run changes none.
 16. No case's deadline is ever earlier than the one that it opened with.
 17. A run never overwrites another folder's book.
+18. No case opens with a chargeback dated before `holidays_from`.
 
 ## Other rules
-- The team sets the number of days and the holidays. Without `holidays_through`, the list is taken to be complete.
+- The team sets the number of days and the holidays. Without `holidays_from` or `holidays_through`, the list is taken to be complete at that end.
 - Business days are Monday to Friday, apart from holidays. The chargeback's own day isn't counted, and a representment on the deadline itself is in time.
 - A case's deadline is counted when it opens, and only `extend` changes it. A later change to the settings only affects new cases. A second chargeback has no deadline.
-- Duplicates are found before `holidays_through` is looked at, and it doesn't affect a case that exists. A chargeback whose deadline would be after the year 9999 is rejected with that as its reason, whatever `holidays_through` is.
+- Duplicates are found first, then `holidays_from` is looked at, then whether the deadline would be after the year 9999, and then `holidays_through`. None of the last three affects a case that exists.
 - One run takes its records in order of date, then cycle, then file, then line. So several days' files can be merged together, in any order.
 - Only a representment's own date counts, so merging a file late never voids anything. The first copy that's merged stands, even a late one whose original was in time.
 - A voided representment stays in the history, so sending it again is a duplicate, even with another date. One that's in time, with another reference or amount, can still follow it.

@@ -43,7 +43,7 @@ If FOLDER is replaced during a run, by repointing a link or by `mv`, the run sav
 The book and the files are held in memory. A million records take about 5 seconds and 1.4 GB, and the other commands take about 2 seconds on a million cases.
 
 ## Settings
-[example/book/settings.json](example/book/settings.json) has three layouts to start from. `response_days` is the number of business days in which a chargeback may be answered, and `holidays` lists the weekdays that don't count. The optional `holidays_through` is the last day that this list covers. A chargeback that would open a case with a later deadline is rejected, so extend the list, and merge its file again, along with any that answer it. Each of the `acquirers` has:
+[example/book/settings.json](example/book/settings.json) has three layouts to start from. `response_days` is the number of business days in which a chargeback may be answered, and `holidays` lists the weekdays that don't count. The optional `holidays_from` and `holidays_through` are the first and last days that this list covers. A chargeback that would open a case is rejected if it's dated before the first, or its deadline is after the last. So extend the list, or get a misdated one corrected, and merge its file again, along with any that answer it. Each of the `acquirers` has:
 
 | Key | Meaning |
 |-|-|
@@ -71,7 +71,7 @@ The proofs are about calls that finish. That none panics is only tested. So are 
 - A case moves forward one cycle at a time, and a second chargeback only follows a representment that stands. A case's next step is always accepted, unless it's a duplicate, is late, is dated before what it answers, or is for more.
 - A representment on a case, unless it's a duplicate, is voided exactly when it's dated after the deadline.
 - The deadline that a case opens with is the set number of business days after the chargeback. Those are Monday to Friday, apart from the settings' holidays.
-- No case opens with a deadline after `holidays_through`. A new transaction's chargeback, unless it's a duplicate, opens its case if the deadline is on that day or before.
+- No case opens with a chargeback dated before `holidays_from`, or a deadline after `holidays_through`. A new transaction's chargeback, unless it's a duplicate, opens its case if its date and its deadline are within those days.
 - A record that's accepted or voided is kept in its case with exactly the acquirer, reference, amount and date that it came with. Nothing else in that case changes, apart from a note of what's taken back, and no other case does.
 
 **Settling and rulings.**

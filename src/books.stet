@@ -119,6 +119,10 @@ pub fn Book.add(edit self, record: Record, calendar: Calendar) -> Outcome {
       and (result is :voided(_))
         == (record.cycle is :representment and record.entry.date > was.deadline)
     none => if record.cycle is :chargeback
+        and calendar.holidays_from is some(first)
+        and record.entry.date < first {
+      result is :rejected(:before_holidays)
+    } else if record.cycle is :chargeback
         and calendar.deadline(record.entry.date) is some(deadline) {
       if calendar.holidays_through is some(last) and deadline > last {
         result is :rejected(:past_holidays)
@@ -133,6 +137,13 @@ pub fn Book.add(edit self, record: Record, calendar: Calendar) -> Outcome {
   // No case opens with a deadline that a holiday which isn't listed yet could move.
   claim if calendar.holidays_through is some(last) {
     every transaction, case in @cases { (old @cases).has(transaction) or case.deadline <= last }
+  }
+
+  // Nor does one open with a chargeback from before the list begins.
+  claim if calendar.holidays_from is some(first) {
+    every transaction, case in @cases {
+      (old @cases).has(transaction) or case.chargeback.date >= first
+    }
   }
 
   // A later record is kept in its case exactly as it was sent, and nothing else there changes.
@@ -175,6 +186,7 @@ fn Book.open_case(edit self, record: Record, calendar: Calendar) -> Outcome {
   proved require not @cases.has(record.transaction) and not @filed_under.has(record.key())
 
   if record.cycle is not :chargeback { return :rejected(:no_case) }
+  if not calendar.has_begun_by(record.entry.date) { return :rejected(:before_holidays) }
   deadline = calendar.deadline(record.entry.date) else return :rejected(:no_deadline)
   if not calendar.covers(deadline) { return :rejected(:past_holidays) }
 

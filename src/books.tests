@@ -78,9 +78,19 @@ test "a deadline may be on the last day that the holidays cover, and no later" {
   expect book.add(sent, Calendar(5, [], january(11))) == :new_case
 }
 
-test "a case goes on as before once the holidays have run out" {
+test "a chargeback may be on the first day that the holidays cover, and no earlier" {
+  var book = Book()
+  sent = record("T1", :chargeback, "R1", 100_00, 4)
+  last_day = each(none, some(january(6)), some(january(29)))
+  expect book.add(sent, Calendar(5, [], last_day, holidays_from: january(5)))
+    == :rejected(:before_holidays)
+  expect book == Book()
+  expect book.add(sent, Calendar(5, [], holidays_from: january(4))) == :new_case
+}
+
+test "a case goes on as before when the holidays don't cover it" {
   var book = book_with_case()
-  calendar = Calendar(5, [], january(1))
+  calendar = each(Calendar(5, [], january(1)), Calendar(5, [], holidays_from: january(29)))
   expect book.add(record("T2", :chargeback, "R1", 100_00, 20), calendar) == :duplicate("T1")
   expect book.add(record("T1", :chargeback, "R2", 100_00, 20), calendar) == :rejected(:cycle_passed)
   expect book.add(record("T1", :representment, "R2", 100_00, 12), calendar) == :voided(january(11))
@@ -168,11 +178,15 @@ test "the book agrees with a plain list of records" (samples: List<Sample>) {
   }
 }
 
-test "it agrees too as the end of the holidays moves" (steps: List<(Sample, SmallDay?)>) {
+test "it agrees too as the ends of the holidays move" (
+  steps: List<(Sample, SmallDay?, SmallDay?)>,
+) {
   var book = Book(), model = Model {}
-  for (sample, last_day) in steps {
+  for (sample, first_day, last_day) in steps {
+    model.holidays_from = first_day.map(day => january(day))
     model.holidays_through = last_day.map(day => january(day))
-    outcome = book.add(sample.record(), Calendar(5, [], model.holidays_through))
+    outcome =
+      book.add(sample.record(), Calendar(5, [], model.holidays_through, model.holidays_from))
     expect verdict_of(outcome) == model.add(sample.record())
     expect book.disputed_cents == model.disputed_cents()
   }

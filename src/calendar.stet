@@ -6,7 +6,8 @@ pub type ResponseDays = Int where it >= 1
 pub type Calendar {
   pub readonly response_days: ResponseDays,
   holidays: Set<DayNumber>,
-  // After this day, there may be holidays that aren't listed.
+  // Before the first of these days and after the second, there may be holidays that aren't listed.
+  pub readonly holidays_from: Date?,
   pub readonly holidays_through: Date?,
 }
 
@@ -16,12 +17,19 @@ pub fn Calendar.new(
   response_days: ResponseDays,
   holidays: [Date],
   holidays_through: Date? = none,
+  holidays_from: Date? = none,
 ) -> Calendar {
-  claim result.response_days == response_days and result.holidays_through == holidays_through
+  claim result.response_days == response_days
+  claim result.holidays_from == holidays_from and result.holidays_through == holidays_through
   claim result.counts_weekdays_except(holidays)
 
   days_off = Set.of(holidays.map(holiday => holiday.day_number()))
-  Calendar { response_days, holidays: days_off, holidays_through }
+  Calendar { response_days, holidays: days_off, holidays_from, holidays_through }
+}
+
+// Whether the holidays are known from this day, so that a deadline can be counted from it.
+pub fn Calendar.has_begun_by(self, day: Date) -> Bool {
+  @holidays_from is not some(first) or day >= first
 }
 
 // Whether the holidays are known up to this day, so that a deadline on it can be trusted.

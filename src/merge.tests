@@ -8,7 +8,7 @@ import ./model { Model, Sample }
 shared type WatchedBook { book: Book = Book() }
 
 fn WatchedBook.add(edit self, sent: Record) -> Outcome {
-  @book.add(sent, Calendar(5, [], date("2027-12-31")))
+  @book.add(sent, Calendar(5, [], date("2027-12-31"), holidays_from: date("2027-01-01")))
 }
 
 fn WatchedBook.settle(edit self, day: Date) fails books.FilesNotIn { _ = @book.settle(day) }
@@ -130,6 +130,10 @@ test "a chargeback that can't have a deadline is passed on as rejected" {
   last.entry.date = date("2027-12-31")
   expect merge_at_any_speed([[last]]).decisions
     is [Decision { outcome: :rejected(:past_holidays), .. }]
+
+  last.entry.date = date("2026-12-31")
+  expect merge_at_any_speed([[last]]).decisions
+    is [Decision { outcome: :rejected(:before_holidays), .. }]
 }
 
 data Unreadable {}

@@ -41,6 +41,7 @@ pub type Verdict = new_case | new_cycle | duplicate | voided | rejected
 pub data Model {
   standing: List<Record> = [],
   voided: List<Record> = [],
+  holidays_from: Date? = none,
   holidays_through: Date? = none,
   won_by_settling: Map<Id, Int> = Map(),
   settled_on: Map<Id, Date> = Map(),
@@ -160,7 +161,8 @@ fn Model.judge(self, sent: Record) -> Verdict {
 
   history = @standing.filter(kept => kept.transaction == sent.transaction)
   latest = history.last() else {
-    is_covered = @holidays_through is not some(last) or has_five_days(sent.entry.date, last)
+    is_covered = (@holidays_from is not some(first) or first <= sent.entry.date)
+      and (@holidays_through is not some(last) or has_five_days(sent.entry.date, last))
     return if sent.cycle is :chargeback and is_covered { :new_case } else { :rejected }
   }
 

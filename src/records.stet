@@ -48,6 +48,7 @@ pub type Outcome =
 
 pub table Rejection | message: Str {
   no_case           | "no chargeback came before it"
+  before_holidays   | "it's dated before holidays_from"
   no_deadline       | "its deadline would be after the year 9999"
   past_holidays     | "its deadline is after holidays_through"
   cycle_passed      | "the case has already had this cycle"

@@ -9,7 +9,8 @@ import ./records { Cycle, Id }
 pub data Settings {
   response_days: ResponseDays,
   holidays: List<Date>,
-  holidays_through: Date? = none,  // The last day that `holidays` covers.
+  holidays_from: Date? = none,     // The first day that `holidays` covers.
+  holidays_through: Date? = none,  // The last.
   acquirers: List<Acquirer>,
 } where has_distinct_prefixes(acquirers), "one acquirer's file_prefix begins with another's"
 
@@ -78,9 +79,9 @@ pub fn decode(contents: [u8]) -> Settings { json.decode_strict<Settings>(content
 
 pub fn Settings.calendar(self) -> Calendar {
   claim result.response_days == @response_days and result.counts_weekdays_except(@holidays)
-  claim result.holidays_through == @holidays_through
+  claim result.holidays_from == @holidays_from and result.holidays_through == @holidays_through
 
-  Calendar(@response_days, @holidays, @holidays_through)
+  Calendar(@response_days, @holidays, @holidays_through, @holidays_from)
 }
 
 // Finds who sent a file, by how the last part of its path begins.

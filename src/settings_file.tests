@@ -36,6 +36,7 @@ test "whatever holidays come before or after the list, a case only opens with it
 table Mistake        | from: Str              | to: Str              | complaint: Str {
   no_days            | `"response_days": 10`  | `"response_days": 0` | "response_days"
   unreal_date        | "2027-02-12"           | "2027-02-30"         | "holidays_through"
+  unreal_start       | `: "2027-01-01"`       | `: "2027-01-32"`     | "holidays_from"
   misspelled         | "skip_prefixes"        | "skip_prefix"        | "skip_prefix"
   overlapping_prefix | `"rheinpay_"`          | `"north"`            | "begins with another's"
   long_separator     | `";"`                  | `";;"`               | "one ASCII character"

@@ -1,6 +1,7 @@
 {
   "response_days": 10,
   "holidays": ["2027-01-01", "2027-01-18"],
+  "holidays_from": "2027-01-01",
   "holidays_through": "2027-02-12",
   "acquirers": [
     {
