@@ -655,6 +655,20 @@ test "rulings decide second chargebacks, and show gives all that happened" with 
   })
 }
 
+test "running an old ruling again doesn't overturn a newer one" with scenarios {
+  with_old_book(() => {
+    expect run_command("ruling book 2027-01-20 won T3").exit_code == 0
+    expect run_command("ruling book 2027-02-01 lost T3").exit_code == 0
+    message = "T3: the ruling that stands is the opposite, and is dated 2027-02-01"
+    expect_stopped("ruling book 2027-01-20 won T3", message)
+    expect_stopped("ruling book {each("2027-01-15", "2027-01-31")} won T2 T3", message)
+
+    // The same result is passed over, and a slip can be put right on its own day.
+    expect run_command("ruling book 2027-01-25 lost T3").stdout.starts_with("Ruled lost: 0\n")
+    expect run_command("ruling book 2027-02-01 won T3").stdout.contains("R3  overturned\n")
+  })
+}
+
 test "a ruling names a transaction that has no second chargeback, and changes nothing"
     with scenarios {
   with_old_book(() => {
