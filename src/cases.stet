@@ -76,6 +76,23 @@ pub type Case {
     }
   }
 
+  // No ruling overturns one with a later date. An older program allowed that, so a saved case's
+  // rulings may be in any order.
+  claim every method {
+    every at in (old @events).size..@events.size {
+      @events[at].kind.ruling is none or not has_ruling_after(@events[..at], @events[at].date)
+    }
+  }
+
+// Whether the last ruling among these events is dated after `date`.
+pub spec fn has_ruling_after(events: [Event], date: Date) -> Bool {
+  any at, event in events {
+    event.kind.ruling is not none
+      and event.date > date
+      and every later in events[at + 1..] { later.kind.ruling is none }
+  }
+}
+
 pub Case is Json
 
 pub fn Case.new(chargeback: Entry, deadline: Date) -> Case {
