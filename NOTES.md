@@ -24,6 +24,7 @@
 16. No case's deadline is ever earlier than the one that it opened with.
 17. A run never overwrites another folder's book.
 18. No case opens with a chargeback dated before `holidays_from`.
+19. No ruling overturns one with a later date.
 
 ## Other rules
 - The team sets the number of days and the holidays. Without `holidays_from` or `holidays_through`, the list is taken to be complete at that end.
@@ -54,8 +55,8 @@
 - `settle` wins each unanswered part in dispute whose deadline is on or before its date. It refuses a date that's after every record in the book, even the voided ones. So one record that's misdated far ahead lets any date up to its own through. A ruling isn't a record, so its date doesn't count.
 - A representment that's accepted on a settled case comes out of what was won, and the rest stays won. A second chargeback puts only its own amount in dispute.
 - A case that's merged after a `settle` waits for the next one, even if its deadline has passed.
-- `ruling` refuses the whole run if a transaction has no second chargeback, or has one dated after the ruling. If there are several, it names only one. There's no limit on how late a ruling's date may be.
-- The ruling that was entered last stands, whatever its date. The same result again is passed over, and the opposite one overturns it.
+- If `ruling` refuses several transactions, it names only the first. There's no limit on how late a ruling's date may be.
+- The ruling that was entered last stands, even in an older book whose rulings are out of order, and only its date limits the opposite result. A ruling that's passed over leaves no trace, so its date limits nothing.
 - What was won, taken back or ruled stays in a case's history, with its amount at the time, in the order in which it was entered.
 - `extend` takes any day, even a weekend, a holiday or one after `holidays_through`, with no upper limit. It replaces any earlier extension, which leaves no trace, and the deadline that the case opened with undoes it.
 - `extend` moves no money, and changes no record. It takes a case that's answered, closed or settled, apart from the dates in the open questions, which hold even if all that was won has been taken back. If several transactions are refused, it names only the first.

@@ -19,10 +19,12 @@ Reads several acquirers' daily chargeback files at once into one case book, keye
 
 A case's *unanswered part* is its chargeback, less any representment that stands. That part and a second chargeback are decided separately, and the case is open while either is in dispute.
 - `settle FOLDER DATE` takes the last day whose files are all in, and wins each unanswered part in dispute with a deadline on or before it. A date that's after every record in the book is refused. If a representment is accepted later, it's taken back from what was won.
-- `ruling FOLDER DATE won|lost TRANSACTIONS...` takes each second chargeback out of the dispute, as won or as given back. The same result again is passed over, and the opposite one overturns it. The whole run is refused if any of them has no second chargeback, or has one dated after DATE.
+- `ruling FOLDER DATE won|lost TRANSACTIONS...` takes each second chargeback out of the dispute, as won or as given back. The same result again is passed over, and the opposite one overturns it. The whole run is refused if any of them has no second chargeback, or has one dated after DATE, or if the ruling that stands is the opposite and is dated after DATE.
 - `due FOLDER` only lists the parts that are in dispute, by date and then by transaction. An unanswered part's date is its deadline.
 
-Like `merge`, `settle` and `ruling` print their report and then save, and are safe to run again. What's won is at the end of each `Book:` line, and `show` lists what was won, taken back and ruled after a case's records. Books from before these commands open with nothing won, but the older program can't open a book that this one has saved.
+Like `merge`, `settle` and `ruling` print their report and then save, and are safe to run again, with one limit. A ruling can be overturned on its own date, so that a slip can be put right. So running the slip again overturns a correction of the same date.
+
+What's won is at the end of each `Book:` line, and `show` lists what was won, taken back and ruled after a case's records. Books from before these commands open with nothing won, but the older program can't open a book that this one has saved.
 
 `extend FOLDER DATE TRANSACTIONS...` makes DATE each case's deadline, even on a weekend or a holiday, and reports and saves as `ruling` does. It replaces any earlier extension, and passes over a case that has that deadline already. `show` then gives the deadline that the case opened with too. Older books open with nothing extended, but the older program can't open a book while it has an extended case. The whole run is refused if a transaction has no case, or if DATE is:
 - before the deadline that the case opened with
@@ -78,7 +80,8 @@ The proofs are about calls that finish. That none panics is only tested. So are 
 - Every cent that was charged back is in exactly one place: in dispute, won, or given back to the acquirer.
 - Settling wins exactly the unanswered parts in dispute whose deadline is on or before its date. No record or ruling wins one.
 - A ruling moves exactly the second chargebacks of the cases that it names. No record or settling decides one. The result that was entered last stands, and the same result again changes nothing.
-- Settling is refused exactly when its date is after every record, and a ruling exactly when one of its cases has no second chargeback by its date. The book is then as it was.
+- No ruling overturns one with a later date.
+- Settling is refused exactly when its date is after every record, and a ruling exactly when one of its cases has no second chargeback by its date, or has the opposite result standing from a later one. The book is then as it was.
 - What's been won, taken back or ruled is only ever added to a case's history, with its date and its amount at the time.
 - Settling and rulings never change whether a record is accepted, a duplicate, voided or rejected. But settling can stop a later extension, and an answer that needed it is then voided.
 

@@ -225,16 +225,16 @@ pub fn Book.settle(edit self, date: Date) -> List<Part> {
 
 pub data RulingRefused { transaction: Id, reason: RulingRefusal }
 
-fn Book.check_ruling(self, transaction: Id, date: Date) -> RulingRefusal? {
+fn Book.check_ruling(self, transaction: Id, ruling: Ruling, date: Date) -> RulingRefusal? {
   case = @cases.get(transaction) else return :no_second_chargeback
-  case.check_ruling(date)
+  case.check_ruling(ruling, date)
 }
 
 // Enters a ruling on all of these cases or on none, and returns the second chargebacks that it
 // decides.
 pub fn Book.rule(edit self, ruling: Ruling, date: Date, transactions: [Id]) -> List<Part> {
   claim succeeds == every transaction in transactions {
-    (old @cases).get(transaction)?.second_chargeback is some(second) and second.date <= date
+    (old @cases).get(transaction) is some(case) and case.allows_ruling(ruling, date)
   }
 
   claim if fails { identical(self, old self) }
@@ -251,13 +251,22 @@ pub fn Book.rule(edit self, ruling: Ruling, date: Date, transactions: [Id]) -> L
   }
 
   for transaction in transactions {
-    if @check_ruling(transaction, date) is some(reason) {
+    if @check_ruling(transaction, ruling, date) is some(reason) {
       fail RulingRefused { transaction, reason }
     }
   }
 
   var ruled = List<Part>()
-  for transaction in transactions {
+  for at, transaction in transactions {
+    invariant every id, was in old @cases {
+      @cases.get(id) is some(case)
+        and if transactions[..at].has(id) {
+          case.is_ruled_from(was, ruling, date)
+        } else {
+          case == was
+        }
+    }
+
     edit case = @cases[transaction]
     is_overturned = case.ruling() is not none
     entry = case.rule(ruling, date) else continue

@@ -6,9 +6,14 @@ import ./records { Cents, Cycle, Entry, Outcome, Record, RecordKey, Rejection }
 // The card network's decision on a second chargeback.
 pub type Ruling = won | lost
 
-pub table RulingRefusal | message: Str {
-  no_second_chargeback  | "it has no second chargeback"
-  too_early             | "its second chargeback is dated after the ruling"
+pub type RulingRefusal = no_second_chargeback | too_early | superseded(on: Date)
+
+pub fn RulingRefusal.message(self) -> Text {
+  match self {
+    :no_second_chargeback => "it has no second chargeback"
+    :too_early => "its second chargeback is dated after the ruling"
+    :superseded(date) => "the ruling that stands is the opposite, and is dated {date}"
+  }
 }
 
 pub table ExtensionRefusal | message: Str {
@@ -85,7 +90,7 @@ pub type Case {
   }
 
 // Whether the last ruling among these events is dated after `date`.
-pub spec fn has_ruling_after(events: [Event], date: Date) -> Bool {
+spec fn has_ruling_after(events: [Event], date: Date) -> Bool {
   any at, event in events {
     event.kind.ruling is not none
       and event.date > date
@@ -149,9 +154,11 @@ fn Case.second_cents(self) -> Int { @second_chargeback?.cents else 0 }
 
 pub fn Case.is_settled(self) -> Bool { @events.any(event => event.kind is :won) }
 
-// The ruling that stands is the last one that was entered, whatever its date.
-pub fn Case.ruling(self) -> Ruling? {
-  (try @events.last_where(event => event.kind.ruling is not none)).kind.ruling
+pub fn Case.ruling(self) -> Ruling? { (try @standing_ruling()).kind.ruling }
+
+// It's the last one that was entered, even if an older program took them out of order.
+fn Case.standing_ruling(self) -> Event? {
+  @events.last_where(event => event.kind.ruling is not none)
 }
 
 // Returns the unanswered part if it's in dispute, as the chargeback with that amount, dated at the
@@ -309,6 +316,13 @@ pub spec fn Case.is_ruled_from(self, earlier: Case, ruling: Ruling, date: Date) 
       }
 }
 
+// Whether there's a second chargeback by `date`, and `ruling` wouldn't overturn a later one.
+pub spec fn Case.allows_ruling(self, ruling: Ruling, date: Date) -> Bool {
+  @second_chargeback is some(second)
+    and second.date <= date
+    and (@ruling() == ruling or not has_ruling_after(@events, date))
+}
+
 // Whether `date` can be the deadline: it's not before the one that the case opened with, and all
 // that has happened to the case would still be right.
 pub spec fn Case.allows_deadline(self, date: Date) -> Bool {
@@ -381,16 +395,24 @@ pub fn Case.settle(edit self, date: Date) -> Entry? {
   part
 }
 
-// Returns the reason why the case can't have a ruling on `date`, if there is one.
-pub fn Case.check_ruling(self, date: Date) -> RulingRefusal? {
+// Returns the reason why the case can't have this ruling on `date`, if there is one.
+pub fn Case.check_ruling(self, ruling: Ruling, date: Date) -> RulingRefusal? {
+  claim (result is none) == @allows_ruling(ruling, date)
+
   second = @second_chargeback else return :no_second_chargeback
+  if @standing_ruling() is some(standing)
+      and standing.kind.ruling != ruling
+      and date < standing.date {
+    return :superseded(standing.date)
+  }
+
   if date < second.date { :too_early } else { none }
 }
 
 // Enters a ruling, and returns the second chargeback that it decides. Returns none if the same
 // result stands already.
 pub fn Case.rule(edit self, ruling: Ruling, date: Date) -> Entry? {
-  require @check_ruling(date) is none
+  require @check_ruling(ruling, date) is none
   claim @is_ruled_from(old self, ruling, date)
   claim result == if (old self).ruling() == ruling { none } else { @second_chargeback }
 

@@ -107,14 +107,22 @@ test "a ruling decides only the second chargeback, and the case is open until it
   expect not case.is_open() and case.won_cents() == 40_00 + ruled_cents
 }
 
-test "the ruling that was entered last stands, whatever its date" {
+test "a ruling is only overturned on its own date or later, and the same result is passed over" {
   var case = charged_back_twice()
   _ = case.rule(:won, january(20))
   expect case.rule(:won, january(each(10, 20, 29))) is none
-  expect case.rule(:lost, january(10)) is not none and case.won_cents() == 0
-  expect case.rule(:won, january(8)) is not none and case.won_cents() == 25_00
+  expect case.check_ruling(:lost, january(each(5, 10, 19))) == :superseded(january(20))
+  expect case.rule(:lost, january(20)) is not none and case.won_cents() == 0
+  expect case.rule(:won, january(21)) is not none and case.won_cents() == 25_00
   expect case.events.map(event => (event.kind, event.date))
-    == [(:ruled_won, january(20)), (:ruled_lost, january(10)), (:ruled_won, january(8))]
+    == [(:ruled_won, january(20)), (:ruled_lost, january(20)), (:ruled_won, january(21))]
+}
+
+test "the date of a settlement doesn't hold back a ruling" {
+  var case = charged_back_twice()
+  _ = case.rule(:won, january(7))
+  _ = case.settle(january(29))
+  expect case.rule(:lost, january(8)) is not none
 }
 
 test "an extension replaces any earlier one, back to the deadline that the case opened with" {

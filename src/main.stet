@@ -219,7 +219,7 @@ fn rule_on_cases(folder: Path, date: Date, ruling: Ruling, transactions: [Text])
   ids = parse_ids(transactions)
   change_book(folder, (edit book) => {
     ruled = book.rule(ruling, date, ids) catch RulingRefused { transaction, reason } {
-      fail Problem { message: "{transaction}: {reason.message}" }
+      fail Problem { message: "{transaction}: {reason.message()}" }
     }
 
     report.of_ruling(ruling, ruled, book)

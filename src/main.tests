@@ -669,6 +669,23 @@ test "running an old ruling again doesn't overturn a newer one" with scenarios {
   })
 }
 
+test "a book whose rulings are out of order opens, and the last one entered stands" with scenarios {
+  with_old_book(() => {
+    for ruling in ["2027-01-20 won", "2027-02-01 lost", "2027-02-02 won"] {
+      expect run_command("ruling book {ruling} T3").exit_code == 0
+    }
+
+    write_file("book/book.json", io.read("book/book.json").replace("2027-02-02", "2027-01-20"))
+    expect run_command("show book T3").stdout
+      .starts_with("T3: closed, deadline 2027-01-20, 30.00 won\n")
+    expect_stopped(
+      "ruling book 2027-01-19 lost T3",
+      "T3: the ruling that stands is the opposite, and is dated 2027-01-20",
+    )
+    expect run_command("ruling book 2027-01-25 lost T3").stdout.contains("R3  overturned\n")
+  })
+}
+
 test "a ruling names a transaction that has no second chargeback, and changes nothing"
     with scenarios {
   with_old_book(() => {

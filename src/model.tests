@@ -46,6 +46,7 @@ pub data Model {
   won_by_settling: Map<Id, Int> = Map(),
   settled_on: Map<Id, Date> = Map(),
   rulings: Map<Id, Ruling> = Map(),
+  ruled_on: Map<Id, Date> = Map(),
   extensions: Map<Id, Date> = Map(),
 }
 
@@ -104,18 +105,21 @@ pub fn Model.rule(
   date: Date,
   transactions: [Id],
 ) -> List<(Id, Int, Bool)>? {
-  var rulings = copy @rulings, ruled = List<(Id, Int, Bool)>()
+  var rulings = copy @rulings, ruled_on = copy @ruled_on, ruled = List<(Id, Int, Bool)>()
   for transaction in transactions {
     second = try @standing_entry(transaction, :second_chargeback)
     if second.date > date { return none }
     if rulings.get(transaction) != ruling {
+      if ruled_on.get(transaction) is some(standing) and date < standing { return none }
       ruled.push((transaction, second.cents, rulings.has(transaction)))
+      ruled_on[transaction] = date
     }
 
     rulings[transaction] = ruling
   }
 
   @rulings = rulings
+  @ruled_on = ruled_on
   ruled
 }
 

@@ -103,3 +103,7 @@ grep -qx 'Book: 201000 cases, 0 open, 0.00 in dispute, 1001010.00 won' report
 "$PROGRAM" ruling book 2027-01-23 lost $(seq -f T%.0f 0 2 99998) > report
 test "$(grep -c 'overturned$' report)" = 50000
 grep -qx 'Book: 201000 cases, 0 open, 0.00 in dispute, 501010.00 won' report
+code=0
+"$PROGRAM" ruling book 2027-01-22 won $(seq -f T%.0f 0 2 99998) > report 2> error || code=$?
+test "$code" = 2
+grep -q 'T0: .* 2027-01-23$' error
