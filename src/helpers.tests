@@ -18,6 +18,11 @@ pub fn record(transaction: Id, cycle: Cycle, reference: Id, cents: Cents, day: I
 
 pub const example_settings: [u8] = embed "../example/book/settings.json"
 
+// The example's settings, with `trust_quotes` in each delimited layout.
+pub fn trusting_settings() -> List<u8> {
+  example_settings.replace(`"delimited",`, `"delimited", "trust_quotes": true,`)
+}
+
 pub fn sender(file_name: Str) -> Acquirer {
   settings_file.decode(example_settings).sender(file_name) else panic("it's in the example")
 }

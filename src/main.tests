@@ -5,7 +5,7 @@ import server/scenarios {
   CommandResult, check_all_or_nothing, check_concurrent, read_file, run_command, start_command,
   write_file,
 }
-import ./helpers { example_settings }
+import ./helpers { example_settings, trusting_settings }
 import ./model { Model, Name, Sample, Verdict }
 import ./records { Record }
 
@@ -242,6 +242,35 @@ test "a note doesn't close a case if its row has no line ending, either" with sc
 
       """
     expect run_command("merge book northbank-1") == CommandResult { exit_code: 1, stdout: report }
+  })
+}
+
+test "an address that's held back is read once its acquirer's quotes are trusted" with scenarios {
+  with_tool(() => {
+    write_file(
+      "rheinpay_1",
+      """
+        Datum;Stufe;Transaktion;Referenz;Betrag;Anschrift;Kaufdatum;Kaufbetrag;Anzahl
+        04.01.2027;1;T1;R1;980,00;"Hauptstr. 15
+        10115 Berlin";20.12.2026;980,00;1
+
+        """,
+    )
+    write_file(
+      "northbank-1",
+      """
+        txn_id,arn,sale_date,sale_amount,address,type,amount,date
+        T3,R3,2026-12-20,100.00,"Harbor Books, Inc., Unit 4, 12 Main St
+        Salem",CB1,100.00,2027-01-04
+
+        """,
+    )
+    held = run_command("merge book rheinpay_1 northbank-1")
+    expect held.exit_code == 1 and held.stdout.contains("Unreadable lines: 4\n")
+
+    write_file("book/settings.json", trusting_settings())
+    trusted = run_command("merge book rheinpay_1 northbank-1")
+    expect trusted.exit_code == 0 and trusted.stdout.ends_with("2 open, 1080.00 in dispute\n")
   })
 }
 
