@@ -3,8 +3,9 @@
 import csv
 import ./feeds { BadLine, Feed, Row }
 import ./fields { AmountFormat }
-import ./helpers { january, sender }
+import ./helpers { january, sender, trusting_settings }
 import ./records { Entry, Record }
+import ./settings_file
 
 table Piece      | text: Str {
   word           | "refund"
@@ -21,9 +22,11 @@ table Piece      | text: Str {
 
 fn text_of(note: [Piece]) -> Text { note.map(piece => piece.text).join("") }
 
+const header = "txn_id,arn,type,amount,date,note\n"
+
 // Writes a chargeback for each note, and returns the file and the rows that are in it.
 fn write_rows(notes: [Text], amounts: AmountFormat) -> (Text, List<Row>) {
-  var file = "txn_id,arn,type,amount,date,note\n", rows = List<Row>()
+  var file = "{header}", rows = List<Row>()
   var writer = csv.Writer.for_programs(',')
   for at, note in notes {
     entry = Entry { acquirer: "northbank", reference: "R{at}", cents: 1234_50, date: january(4) }
@@ -74,6 +77,30 @@ test "whatever a last row holds, losing its line ending costs that row's lines a
 
   acquirer.omits_last_line_ending = true
   expect feeds.parse(cut, acquirer) == feeds.parse(whole, acquirer)
+}
+
+test "with trusted quotes, a valid row is read unless one of several lines is a record by itself" (
+  notes: List<List<Piece>>,
+) {
+  var acquirer = copy settings_file.decode(trusting_settings()).acquirers[0]
+  acquirer.amounts = each(AmountFormat.point, AmountFormat.cents)
+  (file, sent) = write_rows(notes.map(note => text_of(note)), acquirer.amounts)
+  lines = file.lines()
+
+  var readable = List<Row>(), held = List<Int>()
+  for at, row in sent {
+    end = sent.get(at + 1)?.line else (lines.size + 1)
+    own_lines = lines[row.line - 1..end - 1]
+    if own_lines.size > 1
+        and own_lines.any(line => not feeds.parse("{header}{line}\n", acquirer).rows.is_empty()) {
+      for line in row.line..end { held.push(line) }
+    } else {
+      readable.push(row)
+    }
+  }
+
+  feed = feeds.parse(file, acquirer)
+  expect feed.rows == readable and feed.bad_lines.map(bad => bad.line) == held
 }
 
 table Place   | text: Str {
