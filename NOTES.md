@@ -11,7 +11,7 @@
 3. A representment that's dated after its deadline is voided, and never moves money. One that's in time is never voided.
 4. The total disputed amount is the sum of the open cases, to the cent.
 5. No case has more in dispute than was charged back, or less than nothing.
-6. No record is lost: each is in the report, and nothing leaves a case's history.
+6. No record is lost: each is in the report, and nothing leaves a case's history. The owner accepts that with `trust_quotes`, two stray quotes can hide one.
 7. Only what an acquirer sent as a record is merged, and never the text of a note in a row that's valid, or would be with its line ending.
 8. The same files, in the same order, give the same book, whichever is read fastest, and a run that fails leaves the book whole.
 9. With a trailer set, a file that's lost it, or a record's line, never changes the book.
@@ -43,7 +43,7 @@
 - Transactions and references are printable ASCII, and are compared exactly, after spaces around them are dropped.
 - An amount is above zero, with no sign or thousands separator. A decimal one has exactly two places.
 - A bad line costs only itself, unless its quote makes a valid row with later lines. But a file that's missing, has a wrong header or trailer, or matches no acquirer stops the run, and nothing is merged.
-- A quoted cell may have line breaks. But every line of a row is unreadable if one of them is a record by itself, or if a cell or two of the lines look like one. A note and records between two stray quotes can be the same bytes, so all of those lines are held back, even sound ones, until the file is mended.
+- A quoted cell may have line breaks. But every line of a row is unreadable if one of them is a record by itself, or, without `trust_quotes`, if a cell or two of the lines look like one. A note and records between two stray quotes can be the same bytes, so all of those lines are held back, even sound ones, until the file is mended.
 - In a delimited file, a line of spaces isn't blank, unless it's the last and has no line ending.
 - A delimited file's header is wrong if it looks like a record, or has a date for a name.
 - Text looks like a record if it has at least two separators, and three of these: a line break, as many separators as a row, a cycle's code, an amount and a date. In cents, a number only counts as an amount along with a code, a date or a line that's as wide as a row.

@@ -51,11 +51,15 @@ The book and the files are held in memory. A million records take about 5 second
 |-|-|
 | `name` | Its name in the book. Keep it the same, since duplicates are found within one name. |
 | `file_prefix` | How its files' names begin. |
-| `layout` | `delimited`, with a `separator` and the header's name for each column. Or `fixed_width`, with each column's first and last byte, counted from 1, `skip_prefixes` for header and trailer lines, and `line_length`, which is required. A line that isn't blank, a header or a trailer is unreadable unless it has exactly that many bytes, without its line ending. |
+| `layout` | `delimited`, with a `separator`, the header's name for each column, and an optional `trust_quotes`. Or `fixed_width`, with each column's first and last byte, counted from 1, `skip_prefixes` for header and trailer lines, and `line_length`, which is required. A line that isn't blank, a header or a trailer is unreadable unless it has exactly that many bytes, without its line ending. |
 | `dates` | A pattern with YYYY, MM and DD, such as `DD.MM.YYYY`. |
 | `amounts` | `point` (1234.50), `comma` (1234,50) or `cents` (123450). |
 | `cycles` | Its codes for `chargeback`, `representment` and `second_chargeback`. |
 | `omits_last_line_ending` | Set it to true if its files end without one. Otherwise such a line is taken to be cut short, and is reported as unreadable. If it ends a valid row of several lines, so is each of those that isn't blank. |
+
+**Quotes.** Two stray quotes can make one valid cell of the records between them, so a valid row is held back as unreadable if its cells look like a record (NOTES.md). With `"trust_quotes": true` in a delimited layout, a valid row is read whatever its cells look like, unless it has several lines and one is a record by itself. Headers are checked either way. Each choice has a limit:
+- Without it, an ordinary address can be held back, depending on its numbers and the columns around it.
+- With it, two stray quotes can hide a record, which is then neither merged nor reported.
 
 **Trailers.** A fixed-width layout may have a `trailer`, such as `{"prefix": "TRL", "count": {"from": 4, "to": 9}}`. Lines with that prefix are treated as those of `skip_prefixes` are. The last line that isn't blank has to be one, with its line ending unless `omits_last_line_ending` is set. What it has in the count's columns, less the spaces around it, has to be digits, and to equal the number of lines, readable or not, that aren't blank, headers or trailers. Otherwise, even for an empty file, the run stops and no file is merged. Only the count is compared, so a file that has lost one line and gained another passes.
 
@@ -91,7 +95,7 @@ The proofs are about calls that finish. That none panics is only tested. So are 
 - It's refused exactly when a transaction has no case, or the date is one of the four kinds listed under "Running it". The book is then as it was.
 - Even after an extension, a representment that stands is in time, a voided one is late, and no case was settled on a date before its deadline.
 
-**The files.** Cutting a file into lines, finding its header, reading a row's fields and passing the results on are only tested. So is judging whether a note looks like a record, which makes even a sound row unreadable. For the lines after any header, these are proved:
+**The files.** Cutting a file into lines, finding its header, reading a row's fields and passing the results on are only tested. So is judging whether a note looks like a record, which makes even a sound row unreadable, and that `trust_quotes` turns that off. For the lines after any header, these are proved:
 - A line that's a record by itself is read as that record, once. But if it's inside a quoted cell of a valid row, it's listed as unreadable instead.
 - The text of a note isn't merged as a record. That's only proved for a row that's valid, or would be with its line ending, and has no stray quote before it.
 - No line is passed over. Each is read or listed as unreadable, unless it's blank, begins like a header or a trailer, or is part of a quoted row of several lines. Such a row is read or listed under its first line.
@@ -108,8 +112,8 @@ The proofs are about calls that finish. That none panics is only tested. So are 
 
 ## What's tested, or checked at run time
 - **Tested:** reading the settings, handing each record to the book, and the report's contents. The book and the report are compared with a plain model on generated records, over several days. So are the amounts that are won, ruled and due, with settling, rulings and extensions between the records.
-- **Tested on generated notes and names:** in a valid file, each row is read exactly as it was sent, or is reported. An ordinary address doesn't hold a row up. An accent in a fixed-width line doesn't change its amount, whether it's padded by bytes or by characters.
-- **Tested on damaged files:** with a `trailer`, a file that's cut at any byte before that ends, or has lost any of its records, leaves the book as it was. Without one, with stray quotes, changed bytes and damaged line endings on any lines, each record is read or its line is reported. Finding a damaged record inside a quoted cell or a header depends on what it looks like (NOTES.md), so a small piece of one can be missed. None is looked for in the unused columns of a fixed-width line of the right length. A digit that has changed to another isn't noticed, and without a `trailer`, nor is a line that's missing altogether.
+- **Tested on generated notes and names:** in a valid file, each row is read exactly as it was sent, or is reported. With `trust_quotes`, it's only reported if it has several lines and one is a record by itself. An accent in a fixed-width line doesn't change its amount, whether it's padded by bytes or by characters.
+- **Tested on damaged files:** with a `trailer`, a file that's cut at any byte before that ends, or has lost any of its records, leaves the book as it was. Without one, and without `trust_quotes`, with stray quotes, changed bytes and damaged line endings on any lines, each record is read or its line is reported. Finding a damaged record inside a quoted cell or a header depends on what it looks like (NOTES.md), so a small piece of one can be missed. None is looked for in the unused columns of a fixed-width line of the right length. A digit that has changed to another isn't noticed, and without a `trailer`, nor is a line that's missing altogether.
 - **Tested in simulation:** every record reaches the book once, in the same order whichever file is read fastest, and the total adds up after every step. Two runs at once lose nothing. A kill, a power cut or a failing disk leaves the old book or the new one. Whenever its folder is replaced, a run changes only the book that it read, or neither.
 - **Checked on every load:** a book.json is refused and left alone if its total is wrong, two cases share a record, or a case has a cycle, a date or an amount that the rules above don't allow. Its deadlines aren't counted again.
 

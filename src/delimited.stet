@@ -6,7 +6,7 @@ import ./fields
 import ./readings { Reading }
 import ./settings_file { Acquirer, Delimited, Fields, Separator }
 
-pub type Header { separator: Separator, width: Size, positions: Fields<Int> }
+pub type Header { separator: Separator, width: Size, positions: Fields<Int>, trust_quotes: Bool }
 
 // Without its header, none of a file can be read.
 pub data BadHeader { reason: Text }
@@ -36,7 +36,8 @@ pub fn read_header(lines: [[u8]], layout: Delimited, acquirer: Acquirer) -> (Hea
       else fail BadHeader { reason: "it has no column named {wanted}" }
   })
 
-  (Header { separator: layout.separator, width: names.size, positions }, size)
+  Delimited { separator, trust_quotes, .. } = layout
+  (Header { separator, width: names.size, positions, trust_quotes }, size)
 }
 
 // Whether the first line leaves a quote open, and it stays open until the last of this many.
@@ -72,8 +73,12 @@ pub fn Header.row_size(self, lines: [[u8]]) -> Size {
 // Whether the lines of one row could just as well be several records between two stray quotes.
 pub fn Header.may_hide_record(self, lines: [[u8]], acquirer: Acquirer) -> Bool {
   claim result or every line in lines { @read_row(line, acquirer) is not :record(_) }
+  claim if @trust_quotes and result {
+    any line in lines { @read_row(line, acquirer) is :record(_) }
+  }
 
   if lines.any(line => @read_row(line, acquirer) is :record(_)) { return true }
+  if @trust_quotes { return false }
 
   unquoted = lines.map(line => line.utf8_lossy().replace(`"`, ""))
   if unquoted.count(line => looks_like_record(line, @separator, @width, acquirer)) > 1 {
@@ -99,7 +104,8 @@ fn Header.cells_of(self, row: [u8], acquirer: Acquirer) -> List<Text> {
     fail BadRow { reason: "it has {cells.size.with_noun("cell", "cells")}, and not {@width}" }
   }
 
-  if cells.any(cell => looks_like_record(cell, @separator, @width, acquirer)) {
+  if not @trust_quotes
+      and cells.any(cell => looks_like_record(cell, @separator, @width, acquirer)) {
     fail BadRow { reason: "a quoted cell seems to have a record in it" }
   }
 

@@ -30,7 +30,11 @@ pub type Layout = delimited(Delimited) | fixed_width(FixedWidth)
 pub Layout is Json { tag = :member("type") }
 
 // The first row has the columns' names.
-pub data Delimited { separator: Separator, columns: Fields<Text> }
+pub data Delimited {
+  separator: Separator,
+  columns: Fields<Text>,
+  trust_quotes: Bool = false,  // Don't guess whether a valid row's cells hide a damaged record.
+}
 
 pub type Separator = Text
   where it.size == 1 and csv.Separator.of(it[0]) is not none,

@@ -62,3 +62,8 @@ test "a mistake in the settings is named" {
 
   expect message.contains(mistake.complaint)
 }
+
+test "a fixed-width layout has no quotes to trust" {
+  edited = example_settings.replace(`"fixed_width",`, `"fixed_width", "trust_quotes": true,`)
+  expect decode(edited) fails json.Error { path: "acquirers[2].layout.trust_quotes", .. }
+}
