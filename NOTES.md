@@ -1,9 +1,7 @@
 # Notes
 
 ## Open questions about the spec
-1. Should an extension bring back a representment that was already voided? The ticket doesn't say, and by rule 3 one that's in time is never voided. So `extend` refuses a date on or after a voided representment's. Enter an extension before merging the answer that needs it.
-2. Should an extension reopen a case that was already settled? The ticket doesn't say, and by rule 13 nothing is won before its deadline. So `extend` refuses a date after the one that the case was settled on. Its deadline then stays, and an answer after that is voided, though it would have stood had `extend` come before `settle`.
-3. Should putting a mistyped extension right void a representment that was accepted under it? By rule 3 a late one never moves money, and by rule 2 a case never moves back. So `extend` refuses a date before that representment's.
+None.
 
 ## Rules that must always hold
 1. A re-sent record is never counted twice: one with the same acquirer reference, cycle and amount as one in the book changes nothing.
@@ -19,7 +17,7 @@
 11. No case opens with a deadline after `holidays_through`.
 12. Every cent charged back is in exactly one place: in dispute, won, or given back to the acquirer.
 13. Only `settle` wins an unanswered part, never before its deadline, and only a ruling decides a second chargeback.
-14. Settling and rulings never change whether a record is accepted, a duplicate, voided or rejected.
+14. For the same deadlines, settling and rulings never change whether a record is accepted, a duplicate, voided or rejected.
 15. `extend` changes only the named cases, and a refused run changes none.
 16. No case's deadline is ever earlier than the one that it opened with.
 17. A run never overwrites another folder's book.
@@ -59,7 +57,10 @@
 - The ruling that was entered last stands, even in an older book whose rulings are out of order, and only its date limits the opposite result. A ruling that's passed over leaves no trace, so its date limits nothing.
 - What was won, taken back or ruled stays in a case's history, with its amount at the time, in the order in which it was entered.
 - `extend` takes any day, even a weekend, a holiday or one after `holidays_through`, with no upper limit. It replaces any earlier extension, which leaves no trace, and the deadline that the case opened with undoes it.
-- `extend` moves no money, and changes no record. It takes a case that's answered, closed or settled, apart from the dates in the open questions, which hold even if all that was won has been taken back. If several transactions are refused, it names only the first.
+- `extend` moves no money, and changes no record. It takes a case that's answered, closed or settled, apart from the dates in the next three lines. If several transactions are refused, it names only the first.
+- An extension never brings back a voided representment, so `extend` refuses a date on or after one's.
+- An extension never reopens a settled case, so `extend` refuses a date after the one that it was settled on, even if all that was won has been taken back. An answer after the deadline that stays is then voided.
+- Putting a mistyped extension right never voids a representment that stands, so `extend` refuses a date before one's.
 - A `Book:` line, or a case's first line in `show`, only gives what's won if that's above zero.
 - There are no corrections: a record that's in the book stays as it was sent, and no command undoes a `settle`. A book that's edited by hand is at the team's own risk.
 - `merge`, `settle`, `ruling` and `extend` wait for each other on the same folder. Only `merge` reads the settings.

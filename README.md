@@ -87,7 +87,7 @@ The proofs are about calls that finish. That none panics is only tested. So are 
 - No ruling overturns one with a later date.
 - Settling is refused exactly when its date is after every record, and a ruling exactly when one of its cases has no second chargeback by its date, or has the opposite result standing from a later one. The book is then as it was.
 - What's been won, taken back or ruled is only ever added to a case's history, with its date and its amount at the time.
-- Settling and rulings never change whether a record is accepted, a duplicate, voided or rejected. But settling can stop a later extension, and an answer that needed it is then voided.
+- For the same deadlines, settling and rulings never change whether a record is accepted, a duplicate, voided or rejected. But settling can stop a later extension, and an answer that needed it is then voided.
 
 **Extensions.**
 - No case's deadline is ever earlier than the one that it opened with. No record, settling or ruling changes either of those.
