@@ -55,7 +55,21 @@ test "$code" = 1
 grep -qx 'Duplicates: 0' report
 grep -qx 'Unreadable lines: 100000' report
 
-# In different columns they make no valid row, and cost only their own lines.
+# Without its last line ending, that cell is still one row.
+head -c -1 northbank-5 > northbank-6
+code=0
+"$PROGRAM" merge book northbank-6 > report || code=$?
+test "$code" = 1
+test "$(grep -c 'it has no line ending' report)" = 100000
+
+# With trusted quotes, every row is read, though each note looks like a record.
+mkdir trusting
+sed 's/"delimited",/& "trust_quotes": true,/' book/settings.json > trusting/settings.json
+northbank CB1 04 04 | sed '1s/$/,note/; 2,$s/$/,"Shoes, 10.00, 2026-12-20\nnever arrived"/' > northbank-6
+"$PROGRAM" merge trusting northbank-6 > report
+grep -qx 'New cases: 100000' report
+
+# Stray quotes in different columns make no valid row, and cost only their own lines.
 northbank CB1 04 04 | sed '2s/,CB1/,"CB1/; $s/$/"/' > northbank-5
 code=0
 "$PROGRAM" merge book northbank-5 > report || code=$?
