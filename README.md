@@ -65,7 +65,7 @@ The book and the files are held in memory. A million records take about 5 second
 
 **A delimited file that's cut short can go unnoticed,** and so can a fixed-width one with no `trailer`. That happens if it's cut at the end of a line, or with `omits_last_line_ending`, even partway along one.
 
-**A note in a damaged row can be merged.** If the row is cut short before its closing quote, has the wrong number of cells or follows a stray quote, each of its lines is read by itself. One that reads as a record is then merged, though the run exits with 1.
+**A note in a damaged row can be merged.** If the row is cut short before its closing quote, has the wrong number of cells or follows a stray quote, its lines may be read one by one. One that reads as a record is then merged, though the run exits with 1.
 
 ## What's proved
 The proofs are about calls that finish. That none panics is only tested. So are handing the command line and the files' records to the book, the rows that each command prints, and passing its exit code on.
@@ -101,7 +101,7 @@ The proofs are about calls that finish. That none panics is only tested. So are 
 - No line is passed over. Each is read or listed as unreadable, unless it's blank, begins like a header or a trailer, or is part of a quoted row of several lines. Such a row is read or listed under its first line.
 - Every record from a fixed-width file is what its own line says.
 - No record comes from a fixed-width line of another length than `line_length`. Even a header or a trailer is unreadable if it has more than blanks after that byte.
-- A last line with no line ending is never read as a record, unless the settings allow it, and nor is any of the row that it ends. If it isn't blank, it's listed, or the run stops for want of a trailer.
+- A last line with no line ending is never read as a record, unless the settings allow it, and nor is any line of a valid row that it ends. If it isn't blank, it's listed, or the run stops for want of a trailer.
 - With a `trailer`, a file is read exactly when its last line that isn't blank is a finished trailer with the right count. A file that passes is refused once any one record's line is taken out. Cutting the count out of its columns is only tested, and so is that a refused file stops the whole run.
 
 **Saving.** That a command saves the book that it changed, and keeps the lock until then, is only tested. These are proved:

@@ -176,6 +176,8 @@ fn parse_rows(
   var feed = Feed {}, at = first
   while at < finished {
     invariant feed.reads_lines_once(min(at, finished))
+
+    // Each record so far came from the start of a row, and `at` is the start of the next.
     invariant every row in feed.rows { begins_row(lines, first, row.line - 1, header) }
     invariant every later: Int {
       if begins_row(lines, at, later, header) { begins_row(lines, first, later, header) }
