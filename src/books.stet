@@ -269,6 +269,8 @@ pub fn Book.rule(edit self, ruling: Ruling, date: Date, transactions: [Id]) -> L
 
     edit case = @cases[transaction]
     is_overturned = case.ruling() is not none
+
+    // allow(slow-guard): it only looks through this case's own history.
     entry = case.rule(ruling, date) else continue
     if not is_overturned { @disputed_cents -= entry.cents }
     ruled.push(Part { transaction, entry, is_overturned })
