@@ -29,7 +29,7 @@ None.
 - Business days are Monday to Friday, apart from holidays. The chargeback's own day isn't counted, and a representment on the deadline itself is in time.
 - A case's deadline is counted when it opens, and only `extend` changes it. A later change to the settings only affects new cases. A second chargeback has no deadline.
 - Duplicates are found first, then `holidays_from` is looked at, then whether the deadline would be after the year 9999, and then `holidays_through`. None of the last three affects a case that exists.
-- One run takes its records in order of date, then cycle, then file, then line. So several days' files can be merged together, in any order.
+- One run takes its records in order of date, then cycle, then file, then line. So several days' files can be merged together, and their order only decides between records of one date and cycle.
 - Only a representment's own date counts, so merging a file late never voids anything. The first copy that's merged stands, even a late one whose original was in time.
 - A voided representment stays in the history, so sending it again is a duplicate, even with another date. One that's in time, with another reference or amount, can still follow it.
 - A record is rejected if it skips or repeats a cycle, or is dated before what it answers, or is for more. A late representment is voided instead, if its case exists.
