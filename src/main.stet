@@ -1,4 +1,6 @@
-// The command line, and all reading and writing of files.
+// The command line, and a function for each command.
+part book_folder
+
 import cli
 import file_details
 import io
@@ -34,8 +36,11 @@ Command is cli.Cli
 type Files = List<cli.File> where it.size > 0
 type Transactions = List<Text> where it.size > 0
 
-// Nothing else changes a file.
-claim never uses files except [files.read, merge_files, change_book]
+// Only `change_book` changes a file.
+claim never uses files except [files.read, io.Folder.open_to_edit, change_book]
+
+// A book is only loaded without the lock in order to print it.
+claim never uses load_book except [change_book, list_due, show_cases]
 
 // A save only goes to a name that the run has read, in the very same open folder.
 claim before io.Folder.save(folder, name, _, _, _) { io.Folder.read(folder, name) called }
@@ -47,59 +52,55 @@ Problem is Shown {
   fn text(self) -> LogLine { system.unquoted_line(@message) }
 }
 
-// FOLDER, held open. A link may be repointed or a folder moved during a run, so a command that
-// saves doesn't go by its path again.
-data HeldFolder { path: Path, handle: io.Folder }
-
-fn HeldFolder.open(path: Path) -> HeldFolder {
-  HeldFolder { path, handle: io.Folder.open_to_edit("{path}/") }
+fn main() -> u8 {
+  command = cli.read<Command>("chargebacks") catch e { return cli.report(e) }
+  run(command) catch e { io.report(2, "chargebacks: {e}") }
 }
 
-// Returns the file's path below the folder, without links, since an open folder follows none.
-// They're followed by way of FOLDER's path, so that has to lead here still.
-fn HeldFolder.find(self, name: Str) -> Text {
-  target = @follow_links(name) catch e { fail @handle.error(name, e.reason) }
-  if io.stat(@path) is some(now) and @handle.stat() is some(held) and now.is_same_file(held) {
-    return target
-  }
+fn run(command: Command) -> u8 {
+  claim io.Folder.save.calls.size <= 1
 
-  fail Problem { message: "the folder was replaced during the run, so no book has changed" }
-}
-
-fn HeldFolder.follow_links(self, name: Str) -> Text {
-  file_details.resolve_inside_text(@path, name, :follow) catch io.Error { reason: :missing, .. } {
-    // It's a link to nothing, as book.json may be before the first merge.
-    target = system.decode_file_name(file_details.link_target_in(@handle, name))
-    file_details.resolve_inside_text(@path, target, :follow)
+  match command {
+    :merge(folder, files) => merge_files(folder.path(), files)
+    :settle(folder, date) => settle_cases(folder.path(), date)
+    :ruling(folder, date, ruling, transactions) =>
+      rule_on_cases(folder.path(), date, ruling, transactions)
+    :extend(folder, date, transactions) => extend_cases(folder.path(), date, transactions)
+    :due(folder) => list_due(folder.path())
+    :show(folder, transactions) => show_cases(folder.path(), transactions)
   }
 }
 
-// A name in an open folder, which stays the same place whatever is moved around it.
-data Place { folder: io.Folder, name: Text }
+fn merge_files(path: Path, files: [cli.File]) -> u8 {
+  claim if succeeds { change_book returned _ }
 
-fn HeldFolder.into_book_place(take self) -> Place {
-  target = @find("book.json")
-  match target.cut_last('/') {
-    (subfolder, some(name)) => Place { folder: @handle.subfolder(subfolder), name }
-    (name, none) => Place { folder: take @handle, name }
+  // Exit code 0 means that the report has no unreadable line and no rejected record.
+  claim if succeeds {
+    any report.of_merge(reported, _, _) returned _ {
+      result == if needs_attention(reported) { 1 } else { 0 }
+    }
   }
-}
 
-fn load_settings(folder: HeldFolder) -> Settings {
-  settings_file.decode(folder.handle.read(folder.find("settings.json"))) catch json.Error(e) {
-    fail Problem { message: "settings.json: {e}" }
-  }
-}
+  // A mistyped FOLDER is reported as one that has no settings.
+  folder = HeldFolder.open(path) catch e { fail io.error("{path}/settings.json", e.reason) }
 
-fn load_book(read_file: fn() -> List<u8> fails io.Error) -> Book? {
-  contents = read_file() catch io.Error { reason: :missing, .. } { return none }
-  book_file.decode(contents) catch e {
-    fail Problem { message: "book.json is damaged: {e.reason}" }
-  }
-}
+  // This comes before the lock, so that a mistake in the settings is reported without a wait.
+  settings = load_settings(folder)
+  calendar = settings.calendar()
 
-fn load_existing_book(read_file: fn() -> List<u8> fails io.Error) -> Book {
-  load_book(read_file) else fail Problem { message: "there's no book.json in that folder" }
+  var exit_code: u8 = 0
+  change_book(folder, :merge, (edit book) => {
+    merged = merge.merge(
+      files.size,
+      at => read_feed(files[at], settings),
+      record => book.add(record, calendar),
+    )
+
+    if needs_attention(merged) { exit_code = 1 }
+    report.of_merge(merged, files.map(file => copy file.text()), book)
+  })
+
+  exit_code
 }
 
 fn read_feed(file: cli.File, settings: Settings) -> feeds.Feed {
@@ -123,74 +124,10 @@ fn needs_attention(merged: Merged) -> Bool {
     or merged.bad_lines.any(lines => not lines.is_empty())
 }
 
-fn print_before_saving(text: Str) {
-  io.write_stdout(text) catch e {
-    fail Problem { message: "the report was lost, so the book is unchanged: {e}" }
-  }
-}
-
-fn merge_files(path: Path, files: [cli.File]) -> u8 {
-  // Once the book is saved, these records are duplicates, so a lost report couldn't be made again.
-  claim before io.Folder.save(_, _, _, _, _) { io.write_stdout returned _ }
-
-  // The book is read under the lock, and replaced in one step. A run only succeeds if it's saved.
-  claim before load_book(_) { io.Folder.lock returned _ }
-  claim io.Folder.save.calls.size <= 1
-  claim if succeeds { io.Folder.save returned _ }
-  claim never uses files except [files.read, io.Folder.open_to_edit, io.Folder.lock, io.Folder.save]
-
-  // Exit code 0 means that the report has no unreadable line and no rejected record.
-  claim if succeeds {
-    any report.of_merge(reported, _, _) returned _ {
-      result == if needs_attention(reported) { 1 } else { 0 }
-    }
-  }
-
-  // A mistyped FOLDER is reported as one that has no settings.
-  folder = HeldFolder.open(path) catch e { fail io.error("{path}/settings.json", e.reason) }
-  settings = load_settings(folder)
-  calendar = settings.calendar()
-  _lock = folder.handle.lock()
-  place = folder.into_book_place()
-  var book = load_book(() => place.folder.read(place.name)) else Book()
-
-  merged = merge.merge(
-    files.size,
-    at => read_feed(files[at], settings),
-    record => book.add(record, calendar),
-  )
-
-  print_before_saving(report.of_merge(merged, files.map(file => copy file.text()), book))
-  place.folder.save(place.name, book_file.encode(book)) catch e {
-    fail Problem { message: "the book may not be saved, so merge these files again: {e}" }
-  }
-
-  if needs_attention(merged) { 1 } else { 0 }
-}
-
-// Changes a book that exists, as carefully as a merge does. `change` returns the report.
-fn change_book<E>(path: Path, change: fn(edit Book) -> Text fails E) {
-  claim before load_book(_) { io.Folder.lock returned _ }
-  claim before io.Folder.save(_, _, _, _, _) { io.write_stdout returned _ }
-  claim io.Folder.save.calls.size <= 1
-  claim if succeeds { io.Folder.save returned _ }
-
-  folder = HeldFolder.open(path)
-  _lock = folder.handle.lock()
-  place = folder.into_book_place()
-  var book = load_existing_book(() => place.folder.read(place.name))
-
-  print_before_saving(change(edit book))
-  place.folder.save(place.name, book_file.encode(book)) catch e {
-    fail Problem { message: "the book may not be saved, so run this command again: {e}" }
-  }
-}
-
 fn settle_cases(folder: Path, date: Date) -> u8 {
   claim if succeeds { change_book returned _ }
-  claim never uses files except [files.read, io.Folder.open_to_edit, io.Folder.lock, io.Folder.save]
 
-  change_book(folder, (edit book) => {
+  change_book(HeldFolder.open(folder), :other, (edit book) => {
     won = book.settle(date) catch FilesNotIn { latest_record } {
       reason = match latest_record {
         some(latest) => "the book's latest record is dated {latest}"
@@ -206,18 +143,11 @@ fn settle_cases(folder: Path, date: Date) -> u8 {
   0
 }
 
-fn parse_ids(transactions: [Text]) -> List<Id> {
-  transactions.map(transaction => {
-    Id.of(transaction) else fail Problem { message: "{transaction}: there's no such case" }
-  })
-}
-
 fn rule_on_cases(folder: Path, date: Date, ruling: Ruling, transactions: [Text]) -> u8 {
   claim if succeeds { change_book returned _ }
-  claim never uses files except [files.read, io.Folder.open_to_edit, io.Folder.lock, io.Folder.save]
 
   ids = parse_ids(transactions)
-  change_book(folder, (edit book) => {
+  change_book(HeldFolder.open(folder), :other, (edit book) => {
     ruled = book.rule(ruling, date, ids) catch RulingRefused { transaction, reason } {
       fail Problem { message: "{transaction}: {reason.message()}" }
     }
@@ -230,10 +160,9 @@ fn rule_on_cases(folder: Path, date: Date, ruling: Ruling, transactions: [Text])
 
 fn extend_cases(folder: Path, date: Date, transactions: [Text]) -> u8 {
   claim if succeeds { change_book returned _ }
-  claim never uses files except [files.read, io.Folder.open_to_edit, io.Folder.lock, io.Folder.save]
 
   ids = parse_ids(transactions)
-  change_book(folder, (edit book) => {
+  change_book(HeldFolder.open(folder), :other, (edit book) => {
     extended = book.extend(date, ids) catch ExtensionRefused { transaction, reason } {
       fail Problem { message: "{transaction}: {reason.message}" }
     }
@@ -242,6 +171,12 @@ fn extend_cases(folder: Path, date: Date, transactions: [Text]) -> u8 {
   })
 
   0
+}
+
+fn parse_ids(transactions: [Text]) -> List<Id> {
+  transactions.map(transaction => {
+    Id.of(transaction) else fail Problem { message: "{transaction}: there's no such case" }
+  })
 }
 
 // This and `show_cases` need no lock, since the book is replaced in one step.
@@ -275,21 +210,4 @@ fn show_cases(folder: Path, transactions: [Text]) -> u8 {
   }
 
   exit_code
-}
-
-fn run(command: Command) -> u8 {
-  match command {
-    :merge(folder, files) => merge_files(folder.path(), files)
-    :settle(folder, date) => settle_cases(folder.path(), date)
-    :ruling(folder, date, ruling, transactions) =>
-      rule_on_cases(folder.path(), date, ruling, transactions)
-    :extend(folder, date, transactions) => extend_cases(folder.path(), date, transactions)
-    :due(folder) => list_due(folder.path())
-    :show(folder, transactions) => show_cases(folder.path(), transactions)
-  }
-}
-
-fn main() -> u8 {
-  command = cli.read<Command>("chargebacks") catch e { return cli.report(e) }
-  run(command) catch e { io.report(2, "chargebacks: {e}") }
 }

@@ -476,6 +476,27 @@ test "if the report is lost, the book isn't saved" with scenarios {
   })
 }
 
+test "a mistake in the settings is reported without waiting for the lock" with scenarios {
+  with_tool(() => {
+    write_file("book/settings.json", "nonsense")
+    _lock = io.lock("book/")
+    expect start_command("merge book PAC1").wait_for_exit(1m) == 2
+  })
+}
+
+test "if the save fails, the message says what to run again" with scenarios {
+  (command, retry) = each(
+    ("merge book northbank-2", "merge these files again"),
+    ("settle book 2027-01-20", "run this command again"),
+  )
+  with_old_book(() => {
+    scenarios.main_host().edit_disk(disk => disk.free_bytes = 0)
+    run = run_command(command)
+    expect run.exit_code == 2
+    expect run.stderr.starts_with("chargebacks: the book may not be saved, so {retry}: ")
+  })
+}
+
 test "two commands at once act as if one ran after the other" with scenarios {
   second = each("merge book PAC1", "merge book northbank-1", "show book")
   with_tool(() => check_concurrent("merge book northbank-1", second))
