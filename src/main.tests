@@ -22,8 +22,29 @@ fn with_tool(scene: fn()) {
   })
 }
 
-fn stopped(message: Str) -> CommandResult {
-  CommandResult { exit_code: 2, stderr: "chargebacks: {message}\n" }
+// Five open cases, with nothing won. T2 and T3 have second chargebacks, and T10 a voided answer.
+// It's in the oldest format, which has no events.
+const book_with_second_chargebacks: [u8] = embed "../test/book_with_second_chargebacks.json"
+
+// Seven cases, none of them extended. T5 is settled, and T2 is answered in part.
+const book_with_settled_case: [u8] = embed "../test/book_with_settled_case.json"
+
+const empty_book = `{"disputed_cents":"0","cases":{}}`
+
+fn with_book(saved: [u8], scene: fn()) {
+  with_tool(() => {
+    write_file("book/book.json", saved)
+    scene()
+  })
+}
+
+// Expects exit code 2, no report, and the book as it was. Without `message`, any reason will do.
+fn expect_refused(command: Str, message: Str? = none) {
+  book = read_file("book/book.json")
+  run = run_command(command)
+  expect run.exit_code == 2 and run.stdout == ""
+  if message is some(reason) { expect run.stderr == "chargebacks: {reason}\n" }
+  expect read_file("book/book.json") == book
 }
 
 test "each day's files build on the saved book" with scenarios {
@@ -49,7 +70,7 @@ test "each day's files build on the saved book" with scenarios {
 
 test "show gives each case's whole history" with scenarios {
   with_tool(() => {
-    expect run_command("show book") == stopped("there's no book.json in that folder")
+    expect_refused("show book", "there's no book.json in that folder")
     write_file("northbank-3", header + "T1,R2,REP,5.00,2027-01-21\n")
     write_file("PAC3", "205T2        R2        20270105000000006000\nTRL1\n")
     expect run_command("merge book northbank-1 northbank-3 PAC1 PAC2").exit_code == 0
@@ -115,8 +136,7 @@ test "a missing line ending doesn't lose a record without a word" with scenarios
 
     // If the trailer counts both of them, the file has lost a line.
     write_file("PAC3", (read_file("PAC3") else panic("it's there")).replace("TRL2", "TRL3"))
-    expect run_command("merge book PAC3")
-      == stopped("PAC3: its trailer's count of records is 3, but it has 2")
+    expect_refused("merge book PAC3", "PAC3: its trailer's count of records is 3, but it has 2")
   })
 }
 
@@ -126,12 +146,12 @@ fn set_line_length(setting: Str) {
 }
 
 test "without a line length, an extra digit doesn't book a tenth of the amount" with scenarios {
+  (setting, complaint) = each(("", "is needed"), (`"line_length": null,`, "is null"))
   with_tool(() => {
-    set_line_length(each("", `"line_length": null,`))
+    set_line_length(setting)
     write_file("PAC3", "450T1        R1        202701040000000012550\nTRL1\n")
-    run = run_command("merge book PAC3")
-    expect run.exit_code == 2 and run.stdout == "" and run.stderr.contains("line_length")
-    expect read_file("book/book.json") is none
+    field = `"acquirers[2].layout.line_length"`
+    expect_refused("merge book PAC3", "settings.json: {field}: {complaint}")
   })
 }
 
@@ -277,23 +297,23 @@ test "an address that's held back is read once its acquirer's quotes are trusted
 test "a file that can't be read stops the whole run" with scenarios {
   with_tool(() => {
     write_file("northbank-3", "txn_id,arn\n")
-    expect run_command("merge book PAC1 PAC9") == stopped(`"PAC9": no such file or folder`)
-    expect run_command("merge book PAC1 other")
-      == stopped("other: no acquirer's file_prefix matches its name")
-    expect run_command("merge book PAC1 northbank-3")
-      == stopped("northbank-3: the header is wrong: it has no column named type")
-    expect read_file("book/book.json") is none
+    expect_refused("merge book PAC1 PAC9", `"PAC9": no such file or folder`)
+    expect_refused("merge book PAC1 other", "other: no acquirer's file_prefix matches its name")
+    expect_refused(
+      "merge book PAC1 northbank-3",
+      "northbank-3: the header is wrong: it has no column named type",
+    )
   })
 }
 
 test "a file that's cut short stops the whole run" with scenarios {
+  (trailer, complaint) = each(
+    ("", "it doesn't end with a trailer, so it may have been cut short"),
+    ("TRL3\n", "its trailer's count of records is 3, but it has 1"),
+  )
   with_tool(() => {
-    trailer = each("", "TRL3\n")
     write_file("PAC3", "HDR20270107\n450T4        R4        20270107000000000700\n{trailer}")
-    run = run_command("merge book northbank-1 PAC3")
-    expect run.exit_code == 2 and run.stdout == ""
-    expect run.stderr.contains("PAC3") and run.stderr.contains("trailer")
-    expect read_file("book/book.json") is none
+    expect_refused("merge book northbank-1 PAC3", "PAC3: {complaint}")
   })
 }
 
@@ -360,15 +380,14 @@ test "a file is merged exactly when its trailer and a line for each record have 
 
   with_tool(() => {
     expect run_command("merge book northbank-1").exit_code == 0
-    book = read_file("book/book.json")
     write_file("PAC3", file)
-    run = run_command("merge book northbank-2 PAC3")
+    command = "merge book northbank-2 PAC3"
     if cut_at is none and fates.all(fate => fate is :arrives | :is_garbled) {
+      run = run_command(command)
       expect run.exit_code == if fates.has(:is_garbled) { 1 } else { 0 }
       expect run.stdout.starts_with("New cases: {fates.count(fate => fate is :arrives)}\n")
     } else {
-      expect run.exit_code == 2 and run.stdout == ""
-      expect read_file("book/book.json") == book
+      expect_refused(command)
     }
   })
 }
@@ -453,17 +472,16 @@ test "an answer in time isn't voided or won if its chargeback is from before the
 
 test "a mistyped folder doesn't start a new book" with scenarios {
   with_tool(() => {
-    expect run_command("merge boko PAC1") == stopped(`"boko/settings.json": no such file or folder`)
+    expect_refused("merge boko PAC1", `"boko/settings.json": no such file or folder`)
   })
 }
 
 test "a damaged book is left alone" with scenarios {
-  with_tool(() => {
-    damaged = `{"disputed_cents":"5","cases":{}}`
-    write_file("book/book.json", damaged)
-    expect run_command("merge book PAC1")
-      == stopped("book.json is damaged: the total isn't the sum of the open cases")
-    expect read_file("book/book.json") == damaged
+  with_book(`{"disputed_cents":"5","cases":{}}`, () => {
+    expect_refused(
+      "merge book PAC1",
+      "book.json is damaged: the total isn't the sum of the open cases",
+    )
   })
 }
 
@@ -489,7 +507,7 @@ test "if the save fails, the message says what to run again" with scenarios {
     ("merge book northbank-2", "merge these files again"),
     ("settle book 2027-01-20", "run this command again"),
   )
-  with_old_book(() => {
+  with_book(book_with_second_chargebacks, () => {
     scenarios.main_host().edit_disk(disk => disk.free_bytes = 0)
     run = run_command(command)
     expect run.exit_code == 2
@@ -509,18 +527,8 @@ test "whatever fails, the book is the old one or the new one" with scenarios {
   })
 }
 
-// Five cases, as they were saved before anything could be won.
-const old_book: [u8] = embed "../test/old_book.json"
-
-fn with_old_book(scene: fn()) {
-  with_tool(() => {
-    write_file("book/book.json", old_book)
-    scene()
-  })
-}
-
 test "due lists both parts of each case, and changes nothing" with scenarios {
-  with_old_book(() => {
+  with_book(book_with_second_chargebacks, () => {
     report = """
       Awaiting settlement: 4
         T1   2027-01-19  125.50  northbank  R1
@@ -534,13 +542,12 @@ test "due lists both parts of each case, and changes nothing" with scenarios {
 
       """
     expect run_command("due book") == CommandResult { stdout: report }
-    expect read_file("book/book.json") == old_book.utf8()
+    expect read_file("book/book.json") == book_with_second_chargebacks.utf8()
   })
 }
 
 test "due gives its headings even if nothing is due" with scenarios {
-  with_tool(() => {
-    write_file("book/book.json", `{"disputed_cents":"0","cases":{}}`)
+  with_book(empty_book, () => {
     report =
       "Awaiting settlement: 0\nAwaiting a ruling: 0\nBook: 0 cases, 0 open, 0.00 in dispute\n"
     expect run_command("due book") == CommandResult { stdout: report }
@@ -548,7 +555,7 @@ test "due gives its headings even if nothing is due" with scenarios {
 }
 
 test "settle wins what's past its deadline, once" with scenarios {
-  with_old_book(() => {
+  with_book(book_with_second_chargebacks, () => {
     expect run_command("settle book 2027-01-18")
       == CommandResult { stdout: "Won: 0\nBook: 5 cases, 5 open, 310.50 in dispute\n" }
 
@@ -576,34 +583,33 @@ test "settle wins what's past its deadline, once" with scenarios {
 }
 
 test "settle refuses a date that's after every record" with scenarios {
-  with_old_book(() => {
-    expect run_command("settle book 2027-01-22") == stopped(
-      "the files for 2027-01-22 can't be in: the book's latest record is dated 2027-01-21"
+  with_book(book_with_second_chargebacks, () => {
+    expect_refused(
+      "settle book 2027-01-22",
+      "the files for 2027-01-22 can't be in: the book's latest record is dated 2027-01-21",
     )
-    expect read_file("book/book.json") == old_book.utf8()
 
-    write_file("book/book.json", `{"disputed_cents":"0","cases":{}}`)
-    expect run_command("settle book 2027-01-22")
-      == stopped("the files for 2027-01-22 can't be in: the book has no records")
+    write_file("book/book.json", empty_book)
+    expect_refused(
+      "settle book 2027-01-22",
+      "the files for 2027-01-22 can't be in: the book has no records",
+    )
   })
 }
 
 test "a bad argument changes nothing" with scenarios {
   date = each("", "2027-1-20", "20270120", "2026-02-29", "2027-01-20T00:00:00Z", "2027-01-20 T1")
-  with_old_book(() => {
+  with_book(book_with_second_chargebacks, () => {
     expect_refused("settle book {date}")
     expect_refused("ruling book {date} won T2")
   })
 }
 
 test "a ruling needs a result and a transaction" with scenarios {
-  with_old_book(() => expect_refused("ruling book 2027-01-21 {each("won", "T2", "drawn T2")}"))
-}
-
-fn expect_refused(command: Str) {
-  book = read_file("book/book.json")
-  run = run_command(command)
-  expect run.exit_code == 2 and run.stdout == "" and read_file("book/book.json") == book
+  with_book(
+    book_with_second_chargebacks,
+    () => expect_refused("ruling book 2027-01-21 {each("won", "T2", "drawn T2")}"),
+  )
 }
 
 const late_records = """
@@ -616,7 +622,7 @@ const late_records = """
   """
 
 test "records that come after settling are decided as before" with scenarios {
-  with_old_book(() => {
+  with_book(book_with_second_chargebacks, () => {
     expect run_command("settle book 2027-01-20").exit_code == 0
     write_file("northbank-2", header + late_records)
     taken_back = "taken back from what was won"
@@ -642,7 +648,7 @@ test "records that come after settling are decided as before" with scenarios {
 }
 
 test "rulings decide second chargebacks, and show gives all that happened" with scenarios {
-  with_old_book(() => {
+  with_book(book_with_second_chargebacks, () => {
     write_file("northbank-2", header + late_records)
     expect run_command("settle book 2027-01-20").exit_code == 0
     expect run_command("merge book northbank-2").exit_code == 0
@@ -655,8 +661,10 @@ test "rulings decide second chargebacks, and show gives all that happened" with 
 
       """
     expect run_command("ruling book 2027-01-21 won T2 T3 T2") == CommandResult { stdout: won }
-    expect run_command("ruling book 2027-01-21 lost T3 T1")
-      == stopped("T1: its second chargeback is dated after the ruling")
+    expect_refused(
+      "ruling book 2027-01-21 lost T3 T1",
+      "T1: its second chargeback is dated after the ruling",
+    )
 
     lost = """
       Ruled lost: 2
@@ -706,12 +714,12 @@ test "rulings decide second chargebacks, and show gives all that happened" with 
 }
 
 test "running an old ruling again doesn't overturn a newer one" with scenarios {
-  with_old_book(() => {
+  with_book(book_with_second_chargebacks, () => {
     expect run_command("ruling book 2027-01-20 won T3").exit_code == 0
     expect run_command("ruling book 2027-02-01 lost T3").exit_code == 0
     message = "T3: the ruling that stands is the opposite, and is dated 2027-02-01"
-    expect_stopped("ruling book 2027-01-20 won T3", message)
-    expect_stopped("ruling book {each("2027-01-15", "2027-01-31")} won T2 T3", message)
+    expect_refused("ruling book 2027-01-20 won T3", message)
+    expect_refused("ruling book {each("2027-01-15", "2027-01-31")} won T2 T3", message)
 
     // The same result is passed over, and a slip can be put right on its own day.
     expect run_command("ruling book 2027-01-25 lost T3").stdout.starts_with("Ruled lost: 0\n")
@@ -720,7 +728,7 @@ test "running an old ruling again doesn't overturn a newer one" with scenarios {
 }
 
 test "a book whose rulings are out of order opens, and the last one entered stands" with scenarios {
-  with_old_book(() => {
+  with_book(book_with_second_chargebacks, () => {
     for ruling in ["2027-01-20 won", "2027-02-01 lost", "2027-02-02 won"] {
       expect run_command("ruling book {ruling} T3").exit_code == 0
     }
@@ -728,7 +736,7 @@ test "a book whose rulings are out of order opens, and the last one entered stan
     write_file("book/book.json", io.read("book/book.json").replace("2027-02-02", "2027-01-20"))
     expect run_command("show book T3").stdout
       .starts_with("T3: closed, deadline 2027-01-20, 30.00 won\n")
-    expect_stopped(
+    expect_refused(
       "ruling book 2027-01-19 lost T3",
       "T3: the ruling that stands is the opposite, and is dated 2027-01-20",
     )
@@ -738,12 +746,11 @@ test "a book whose rulings are out of order opens, and the last one entered stan
 
 test "a ruling names a transaction that has no second chargeback, and changes nothing"
     with scenarios {
-  with_old_book(() => {
+  with_book(book_with_second_chargebacks, () => {
     ruling = "ruling book 2027-01-21 won T2"
-    expect run_command("{ruling} T1") == stopped("T1: it has no second chargeback")
-    expect run_command("{ruling} T9") == stopped("T9: it has no second chargeback")
-    expect run_command("{ruling} Té") == stopped("Té: there's no such case")
-    expect read_file("book/book.json") == old_book.utf8()
+    expect_refused("{ruling} T1", "T1: it has no second chargeback")
+    expect_refused("{ruling} T9", "T9: it has no second chargeback")
+    expect_refused("{ruling} Té", "Té: there's no such case")
   })
 }
 
@@ -773,22 +780,6 @@ test "once all that was won is taken back, no line says won but the history's" w
   })
 }
 
-// Seven cases, as they were saved before anything could be extended.
-const unextended_book: [u8] = embed "../test/unextended_book.json"
-
-fn with_unextended_book(scene: fn()) {
-  with_tool(() => {
-    write_file("book/book.json", unextended_book)
-    scene()
-  })
-}
-
-fn expect_stopped(command: Str, message: Str) {
-  book = read_file("book/book.json")
-  expect run_command(command) == stopped(message)
-  expect read_file("book/book.json") == book
-}
-
 const answers_around_extension = """
   T1,R1,REP,25.50,2027-01-23
   T7,R7,REP,980.00,2027-01-25
@@ -798,7 +789,7 @@ const answers_around_extension = """
   """
 
 test "merge, settle, due and show go by an extended deadline" with scenarios {
-  with_unextended_book(() => {
+  with_book(book_with_settled_case, () => {
     extended = """
       Extended: 4
         T1   2027-01-23  125.50  northbank  R1   was 2027-01-19
@@ -810,8 +801,8 @@ test "merge, settle, due and show go by an extended deadline" with scenarios {
       """
     expect run_command("extend book 2027-01-23 T7 T2 T1 T10 T1")
       == CommandResult { stdout: extended }
-    expect_stopped("extend book 2027-01-27 T4 T9", "T9: there's no such case")
-    expect_stopped(
+    expect_refused("extend book 2027-01-27 T4 T9", "T9: there's no such case")
+    expect_refused(
       "extend book 2027-01-20 T1 T4",
       "T4: that's before the deadline that it opened with",
     )
@@ -894,21 +885,21 @@ test "merge, settle, due and show go by an extended deadline" with scenarios {
 }
 
 test "extend refuses a date that would make a case's history wrong" with scenarios {
-  with_unextended_book(() => {
+  with_book(book_with_settled_case, () => {
     write_file("northbank-2", header + answers_around_extension)
     expect run_command("extend book 2027-01-23 T1").exit_code == 0
     expect run_command("merge book northbank-2").exit_code == 0
 
     extend = "extend book 2027-01-22 T3"
-    expect_stopped("{extend} T1", "T1: its representment stands, and is dated after that")
-    expect_stopped("{extend} T4", "T4: it has a voided representment that would then be in time")
-    expect_stopped("{extend} T5", "T5: it was settled before that date")
-    expect_stopped("{extend} Té", "Té: there's no such case")
+    expect_refused("{extend} T1", "T1: its representment stands, and is dated after that")
+    expect_refused("{extend} T4", "T4: it has a voided representment that would then be in time")
+    expect_refused("{extend} T5", "T5: it was settled before that date")
+    expect_refused("{extend} Té", "Té: there's no such case")
   })
 }
 
 test "a settled case can be extended up to the day that it was settled on" with scenarios {
-  with_unextended_book(() => {
+  with_book(book_with_settled_case, () => {
     expect run_command("extend book 2027-01-11 T5").exit_code == 0
     expect run_command("show book T5").stdout
       .starts_with("T5: closed, deadline 2027-01-11 (extended from 2026-12-29), 10.00 won\n")
@@ -917,7 +908,7 @@ test "a settled case can be extended up to the day that it was settled on" with 
 
 test "extend takes any day without the settings, and is safe to run again" with scenarios {
   date = each("2027-01-24", "2027-02-15", "9999-12-31")
-  with_unextended_book(() => {
+  with_book(book_with_settled_case, () => {
     write_file("book/settings.json", "nonsense")
     totals = "Book: 7 cases, 6 open, 1245.50 in dispute, 10.00 won\n"
     row = "  T3  {date}  30.00  northbank  R3  was 2027-01-20\n"
@@ -929,7 +920,7 @@ test "extend takes any day without the settings, and is safe to run again" with 
 
 test "extend needs a date and a transaction" with scenarios {
   operands = each("2027-01-23", "T1", "2027-1-23 T1", "20270123 T1", "2027-02-29 T1")
-  with_old_book(() => expect_refused("extend book {operands}"))
+  with_book(book_with_second_chargebacks, () => expect_refused("extend book {operands}"))
 }
 
 fn deciding_command() -> Str {
@@ -937,11 +928,11 @@ fn deciding_command() -> Str {
 }
 
 test "if the report of what's decided is lost, the book isn't saved" with scenarios {
-  with_old_book(() => {
+  with_book(book_with_second_chargebacks, () => {
     process = start_command(deciding_command())
     process.close_output()
     expect process.wait_for_exit(1m) == 2
-    expect read_file("book/book.json") == old_book.utf8()
+    expect read_file("book/book.json") == book_with_second_chargebacks.utf8()
   })
 }
 
@@ -953,11 +944,11 @@ test "deciding takes turns with every other command" with scenarios {
     "extend book 2027-01-25 T1 T4",
     "due book",
   )
-  with_old_book(() => check_concurrent(deciding_command(), other))
+  with_book(book_with_second_chargebacks, () => check_concurrent(deciding_command(), other))
 }
 
 test "whatever fails while deciding, the book is the old one or the new one" with scenarios {
-  with_old_book(() => check_all_or_nothing(deciding_command()))
+  with_book(book_with_second_chargebacks, () => check_all_or_nothing(deciding_command()))
 }
 
 type Replacement = link_is_repointed | folders_are_swapped
@@ -990,8 +981,9 @@ test "whenever its folder is replaced, a run changes only the book that it read,
   how = each(Replacement.all)
   operation = each(1..=40)
   other_settings = example_settings.replace(`"response_days": 10`, `"response_days": 5`)
-  other_book = old_book.replace("T10", "T11")
-  with_old_book(() => {
+  first_book = book_with_second_chargebacks
+  other_book = first_book.replace("T10", "T11")
+  with_book(first_book, () => {
     write_file("PAC3", "450T8        R8        20270104000000006000\nTRL1\n")
     write_file("other/settings.json", other_settings)
     write_file("other/book.json", other_book)
@@ -1000,7 +992,7 @@ test "whenever its folder is replaced, a run changes only the book that it read,
       file_details.make_symlink("first", "book")
     }
 
-    first_changed = book_after(command, example_settings, old_book)
+    first_changed = book_after(command, example_settings, first_book)
     other_changed = book_after(command, other_settings, other_book)
     (run, replaced) = sim.pause_at_file_operation(
       operation,
@@ -1015,9 +1007,9 @@ test "whenever its folder is replaced, a run changes only the book that it read,
     (first, other) = (io.read("first/book.json"), io.read("book/book.json"))
     if run.exit_code == 0 {
       expect (first == first_changed and other == other_book)
-        or (first == old_book and other == other_changed)
+        or (first == first_book and other == other_changed)
     } else {
-      expect run.exit_code == 2 and first == old_book and other == other_book
+      expect run.exit_code == 2 and first == first_book and other == other_book
     }
   })
 }
@@ -1044,14 +1036,10 @@ test "only merge starts a book, and nothing uses a damaged one" with scenarios {
     "extend book 2027-01-23 T1",
   )
   with_tool(() => {
-    expect run_command(command) == stopped("there's no book.json in that folder")
-    expect read_file("book/book.json") is none
+    expect_refused(command, "there's no book.json in that folder")
 
-    damaged = old_book.replace("31050", "31051")
-    write_file("book/book.json", damaged)
-    expect run_command(command)
-      == stopped("book.json is damaged: the total isn't the sum of the open cases")
-    expect read_file("book/book.json") == damaged.utf8()
+    write_file("book/book.json", book_with_second_chargebacks.replace("31050", "31051"))
+    expect_refused(command, "book.json is damaged: the total isn't the sum of the open cases")
   })
 }
 
