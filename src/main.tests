@@ -485,15 +485,6 @@ test "a damaged book is left alone" with scenarios {
   })
 }
 
-test "if the report is lost, the book isn't saved" with scenarios {
-  with_tool(() => {
-    process = start_command("merge book PAC1")
-    process.close_output()
-    expect process.wait_for_exit(1m) == 2
-    expect read_file("book/book.json") is none
-  })
-}
-
 test "a mistake in the settings is reported without waiting for the lock" with scenarios {
   with_tool(() => {
     write_file("book/settings.json", "nonsense")
@@ -512,18 +503,6 @@ test "if the save fails, the message says what to run again" with scenarios {
     run = run_command(command)
     expect run.exit_code == 2
     expect run.stderr.starts_with("chargebacks: the book may not be saved, so {retry}: ")
-  })
-}
-
-test "two commands at once act as if one ran after the other" with scenarios {
-  second = each("merge book PAC1", "merge book northbank-1", "show book")
-  with_tool(() => check_concurrent("merge book northbank-1", second))
-}
-
-test "whatever fails, the book is the old one or the new one" with scenarios {
-  with_tool(() => {
-    expect run_command("merge book northbank-1").exit_code == 0
-    check_all_or_nothing("merge book northbank-2 PAC1 PAC2")
   })
 }
 
@@ -923,20 +902,49 @@ test "extend needs a date and a transaction" with scenarios {
   with_book(book_with_second_chargebacks, () => expect_refused("extend book {operands}"))
 }
 
-fn deciding_command() -> Str {
-  each("settle book 2027-01-20", "ruling book 2027-01-21 won T2 T3", "extend book 2027-01-23 T1 T2")
+// One run of each command that saves. Each changes `book_with_second_chargebacks`.
+fn saving_command() -> Str {
+  each(
+    "merge book northbank-2 PAC3 PAC4",
+    "settle book 2027-01-20",
+    "ruling book 2027-01-21 won T2 T3",
+    "extend book 2027-01-23 T1 T2",
+  )
 }
 
-test "if the report of what's decided is lost, the book isn't saved" with scenarios {
+// PAC3 opens a case that the book doesn't have, and PAC4 answers it late.
+fn with_book_to_change(scene: fn()) {
   with_book(book_with_second_chargebacks, () => {
-    process = start_command(deciding_command())
-    process.close_output()
-    expect process.wait_for_exit(1m) == 2
-    expect read_file("book/book.json") == book_with_second_chargebacks.utf8()
+    write_file("PAC3", "450T8        R8        20270104000000006000\nTRL1\n")
+    write_file("PAC4", "205T8        R8        20270120000000006000\nTRL1\n")
+    scene()
   })
 }
 
-test "deciding takes turns with every other command" with scenarios {
+// Runs `scene` with each command that saves, and with a merge that starts a book.
+fn with_each_save(scene: fn(Str)) {
+  if each(true, false) {
+    with_book_to_change(() => scene(saving_command()))
+  } else {
+    with_tool(() => scene("merge book northbank-1"))
+  }
+}
+
+test "if the report is lost, the book isn't saved" with scenarios {
+  with_each_save(command => {
+    book = read_file("book/book.json")
+    process = start_command(command)
+    process.close_output()
+    expect process.wait_for_exit(1m) == 2
+    expect read_file("book/book.json") == book
+  })
+}
+
+test "whatever fails, the book is the old one or the new one" with scenarios {
+  with_each_save(command => check_all_or_nothing(command))
+}
+
+test "two commands at once act as if one ran after the other" with scenarios {
   other = each(
     "merge book northbank-2",
     "settle book 2027-01-21",
@@ -944,11 +952,12 @@ test "deciding takes turns with every other command" with scenarios {
     "extend book 2027-01-25 T1 T4",
     "due book",
   )
-  with_book(book_with_second_chargebacks, () => check_concurrent(deciding_command(), other))
+  with_book_to_change(() => check_concurrent(saving_command(), other))
 }
 
-test "whatever fails while deciding, the book is the old one or the new one" with scenarios {
-  with_book(book_with_second_chargebacks, () => check_all_or_nothing(deciding_command()))
+test "they take turns too when there's no book yet" with scenarios {
+  other = each("merge book PAC1", "merge book northbank-1", "show book")
+  with_tool(() => check_concurrent("merge book northbank-1", other))
 }
 
 type Replacement = link_is_repointed | folders_are_swapped
@@ -977,14 +986,13 @@ fn book_after(command: Str, settings: [u8], book: [u8]) -> List<u8> {
 
 test "whenever its folder is replaced, a run changes only the book that it read, or neither"
     with scenarios {
-  command = if each(true, false) { "merge book PAC3" } else { deciding_command() }
+  command = saving_command()
   how = each(Replacement.all)
   operation = each(1..=40)
   other_settings = example_settings.replace(`"response_days": 10`, `"response_days": 5`)
   first_book = book_with_second_chargebacks
   other_book = first_book.replace("T10", "T11")
-  with_book(first_book, () => {
-    write_file("PAC3", "450T8        R8        20270104000000006000\nTRL1\n")
+  with_book_to_change(() => {
     write_file("other/settings.json", other_settings)
     write_file("other/book.json", other_book)
     if how is :link_is_repointed {
