@@ -4,7 +4,7 @@ import csv
 import time { Date }
 import ./delimited { BadHeader }
 import ./feeds { Feed, Row }
-import ./helpers { january, sender_without_trailer }
+import ./helpers { TwelveDigits, january, sender_without_trailer }
 import ./records { Cycle, Entry, Record }
 
 table Bank  | prefix: Str  | separator: Str | header: Str {
@@ -50,8 +50,6 @@ table Ending | text: Str | is_sound: Bool {
 }
 
 type Flaw = opens_quote(cell: u8) | closes_quote(cell: u8) | changed_byte(at: u8, byte: u8)
-
-type TwelveDigits = Int where 1 <= it <= 999_999_999_999
 
 data Line {
   cycle: Cycle = :chargeback,

@@ -1,5 +1,5 @@
 import ./delimited { BadHeader }
-import ./helpers { record, sender, sender_without_trailer }
+import ./helpers { record, sender, sender_without_trailer, trusting_settings }
 import ./records { Id }
 
 const header = "txn_id,arn,type,amount,date,note\n"
@@ -101,7 +101,7 @@ test "a header doesn't swallow a record" {
     "{header.replace("note", "\"note")}{good_line}{closes_quote}",
   )
   expect parse(file, sender("northbank-")) fails BadHeader { .. }
-  expect parse(file, trusted(sender("northbank-"))) fails BadHeader { .. }
+  expect parse(file, sender("northbank-", trusting_settings)) fails BadHeader { .. }
 }
 
 test "an address or a note isn't taken for a record" {
@@ -128,22 +128,19 @@ test "in cents too, stray quotes don't swallow a line that has only its amount l
   expect feed.rows.is_empty() and feed.bad_line_numbers() == [2, 3]
 }
 
-fn trusted(take acquirer: Acquirer) -> Acquirer {
-  if edit acquirer.layout is :delimited(layout) { layout.trust_quotes = true }
-  acquirer
-}
-
 test "a house number that's a cycle's code only holds up its row if quotes aren't trusted" {
   var acquirer = sender("northbank-")
   (acquirer.amounts, acquirer.cycles) = (:cents, sender("rheinpay_").cycles)
   address = each("Via Roma, 2\n20121, Milano", "Bar Sport, Via Roma, 2, 20121, Milano, Italy")
   file = "{header}T1,R1,1,12550,2027-01-04,\"{address}\"\n"
   expect parse(file, acquirer).rows.is_empty()
-  expect parse(file, trusted(acquirer)) == Feed { rows: [good_row(2, "northbank")] }
+
+  acquirer.layout = sender("northbank-", trusting_settings).layout
+  expect parse(file, acquirer) == Feed { rows: [good_row(2, "northbank")] }
 }
 
 test "trusted quotes can hide the records that they're in, but not a whole line between them" {
-  acquirer = trusted(sender("northbank-"))
+  acquirer = sender("northbank-", trusting_settings)
   expect parse("{header}{opens_quote}{closes_quote}", acquirer)
     == Feed { rows: [good_row(2, "northbank")] }
 

@@ -1,4 +1,4 @@
-import ./helpers { sender }
+import ./helpers { TwelveDigits, pacific_layout, sender }
 import ./settings_file { Span }
 
 const first = "450T1        R1        20270104000000012550"
@@ -6,9 +6,7 @@ const second = "450T2        R2        20270105000000006000"
 
 // Reads a line of pacific's, whose columns end at byte 43.
 fn read_pacific(line: [u8], line_length: Int) -> Reading {
-  acquirer = sender("PAC")
-  :fixed_width(layout) = acquirer.layout else panic("pacific's files are fixed width")
-  read_line(line, FixedWidth { ..layout, line_length }, acquirer)
+  read_line(line, FixedWidth { ..pacific_layout(), line_length }, sender("PAC"))
 }
 
 test "two records on one line are unreadable, whatever is between them" {
@@ -31,10 +29,8 @@ test "a header or a trailer doesn't hide a record" {
 }
 
 test "a record that begins like a trailer isn't skipped" {
-  acquirer = sender("PAC")
-  :fixed_width(layout) = acquirer.layout else panic("pacific's files are fixed width")
-  expect read_line(first, FixedWidth { ..layout, skip_prefixes: ["450T"] }, acquirer)
-    is :unreadable(_)
+  layout = FixedWidth { ..pacific_layout(), skip_prefixes: ["450T"] }
+  expect read_line(first, layout, sender("PAC")) is :unreadable(_)
 }
 
 test "padding, unused columns and long headers are fine" {
@@ -65,10 +61,9 @@ test "a line of the set length is one record, whatever its unused columns hold" 
 
 // A merchant's name of ten columns comes before the amount, and five blanks come after it.
 fn read_with_name(name: Str, amount: Str) -> Reading {
-  acquirer = sender("PAC")
-  :fixed_width(layout) = acquirer.layout else panic("pacific's files are fixed width")
-  columns = Fields { ..layout.columns, amount: Span { from: 42, to: 53 } }
-  read_line("{first[..31]}{name}{amount}     ", FixedWidth { columns, line_length: 58 }, acquirer)
+  columns = Fields { ..pacific_layout().columns, amount: Span { from: 42, to: 53 } }
+  layout = FixedWidth { columns, line_length: 58 }
+  read_line("{first[..31]}{name}{amount}     ", layout, sender("PAC"))
 }
 
 test "a name that was padded by characters doesn't cost the amount its last digit" {
@@ -83,7 +78,6 @@ table Letter  | text: Str {
 }
 
 type Name = List<Letter> where it.size <= 10
-type TwelveDigits = Int where 1 <= it <= 999_999_999_999
 
 test "however a name is padded, the amount is read as it was sent or not at all" (
   letters: Name,

@@ -1,7 +1,7 @@
 // Helpers that the tests share.
 import time { Date }
 import ./records { Cents, Cycle, Entry, Id, Record }
-import ./settings_file { Acquirer }
+import ./settings_file { Acquirer, FixedWidth }
 
 pub fn date(text: Str) -> Date { Date.parse(text) else panic("that's a date") }
 
@@ -19,13 +19,20 @@ pub fn record(transaction: Id, cycle: Cycle, reference: Id, cents: Cents, day: I
 pub const example_settings: [u8] = embed "../example/book/settings.json"
 
 // The example's settings, with `trust_quotes` in each delimited layout.
-pub fn trusting_settings() -> List<u8> {
+pub const trusting_settings: List<u8> =
   example_settings.replace(`"delimited",`, `"delimited", "trust_quotes": true,`)
+
+pub fn sender(file_name: Str, settings: [u8] = example_settings) -> Acquirer {
+  settings_file.decode(settings).sender(file_name) else panic("it's in the example")
 }
 
-pub fn sender(file_name: Str) -> Acquirer {
-  settings_file.decode(example_settings).sender(file_name) else panic("it's in the example")
+pub fn pacific_layout() -> FixedWidth {
+  :fixed_width(layout) = sender("PAC").layout else panic("pacific's files are fixed width")
+  layout
 }
+
+// An amount that fits in pacific's column.
+pub type TwelveDigits = Int where 1 <= it <= 999_999_999_999
 
 // For tests of what becomes of each line, since a trailer would have the whole file refused.
 pub fn sender_without_trailer(file_name: Str) -> Acquirer {

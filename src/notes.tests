@@ -5,7 +5,6 @@ import ./feeds { BadLine, Feed, Row }
 import ./fields { AmountFormat }
 import ./helpers { january, sender, trusting_settings }
 import ./records { Entry, Record }
-import ./settings_file
 
 table Piece      | text: Str {
   word           | "refund"
@@ -82,7 +81,7 @@ test "whatever a last row holds, losing its line ending costs that row's lines a
 test "with trusted quotes, a valid row is read unless one of several lines is a record by itself" (
   notes: List<List<Piece>>,
 ) {
-  var acquirer = copy settings_file.decode(trusting_settings()).acquirers[0]
+  var acquirer = sender("northbank-", trusting_settings)
   acquirer.amounts = each(AmountFormat.point, AmountFormat.cents)
   (file, sent) = write_rows(notes.map(note => text_of(note)), acquirer.amounts)
   lines = file.lines()

@@ -1,5 +1,5 @@
 import ./feeds { Feed }
-import ./helpers { sender }
+import ./helpers { pacific_layout, sender }
 import ./settings_file { Trailer }
 
 const line = "450T1        R1        20270104000000012550\n"
@@ -34,9 +34,9 @@ test "a count that's too high or too low is given, with the number of records" {
 }
 
 test "a count may have any number of digits" {
+  trailer = Trailer { prefix: "TRL", count: Span { from: 4, to: Int.max_value() } }
   var acquirer = sender("PAC")
-  :fixed_width(layout) = edit acquirer.layout else panic("pacific's files are fixed width")
-  layout.trailer = Trailer { prefix: "TRL", count: Span { from: 4, to: Int.max_value() } }
+  acquirer.layout = :fixed_width(FixedWidth { ..pacific_layout(), trailer })
   expect feeds.parse("{line}TRL{"0".repeat(30)}1\n", acquirer).rows.size == 1
   expect feeds.parse("{line}TRL18446744073709551617\n", acquirer) fails BadTrailer {
     reason: "its trailer's count of records is 18446744073709551617, but it has 1",

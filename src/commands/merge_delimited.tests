@@ -107,7 +107,7 @@ test "an address that's held back is read once its acquirer's quotes are trusted
     held = run_command("merge book rheinpay_1 northbank-1")
     expect held.exit_code == 1 and held.stdout.contains("Unreadable lines: 4\n")
 
-    write_file("book/settings.json", trusting_settings())
+    write_file("book/settings.json", trusting_settings)
     trusted = run_command("merge book rheinpay_1 northbank-1")
     expect trusted.exit_code == 0 and trusted.stdout.ends_with("2 open, 1080.00 in dispute\n")
   })
