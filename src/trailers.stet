@@ -1,4 +1,5 @@
 // Checks a fixed-width file against its trailer, which is the only sign that it has lost lines.
+import ./file_lines { Lines }
 import ./fixed_width { is_all_spaces, may_skip }
 import ./settings_file { FixedWidth, Span }
 
@@ -25,19 +26,19 @@ pub proof fn lost_line_is_noticed(lines: [[u8]], lost: Size, layout: FixedWidth)
   claim not is_whole(lines.without(lost), layout)
 }
 
-// `unfinished` is what follows the last line ending, unless that's allowed to be one of the lines.
-pub fn check(lines: [[u8]], unfinished: [u8]?, layout: FixedWidth) {
+// An unfinished line can't be the trailer, since it may have lost the end of its count.
+pub fn check(lines: Lines, layout: FixedWidth) {
   claim succeeds
-    == (is_whole(lines, layout)
-      and (layout.trailer is none or unfinished is not some(line) or is_all_spaces(line)))
+    == (is_whole(lines.finished(), layout)
+      and (layout.trailer is none or not lines.has_unfinished()))
 
   trailer = layout.trailer else return
-  if unfinished is some(line) and not fixed_width.is_blank(line) {
+  if lines.has_unfinished() {
     fail BadTrailer { reason: "it ends partway along a line, and not with a whole trailer" }
   }
 
   missing = "it doesn't end with a trailer, so it may have been cut short"
-  last = lines.last_where(line => not fixed_width.is_blank(line))
+  last = lines.finished().last_where(line => not fixed_width.is_blank(line))
     else fail BadTrailer { reason: missing }
   if not last.starts_with(trailer.prefix) { fail BadTrailer { reason: missing } }
 
@@ -46,7 +47,7 @@ pub fn check(lines: [[u8]], unfinished: [u8]?, layout: FixedWidth) {
     fail BadTrailer { reason: "its trailer's count is blank, or isn't digits" }
   }
 
-  records = lines.count(
+  records = lines.finished().count(
     line => not fixed_width.is_blank(line) and not fixed_width.is_header_or_trailer(line, layout)
   )
   if digits.parse_digits(10) != records {
