@@ -1,8 +1,12 @@
 // Reads the rows of a delimited file. A quoted cell may have line breaks, so two stray quotes can
 // make one valid cell of all the records between them. A note that quotes a record is the same
 // bytes, so such a row is trusted neither as one record nor as several.
+//
+// Where a row ends, what its cells are, and whether a line is a record by itself are certain.
+// Whether a header or a row has a damaged record in it is a guess, which guesses.stet makes.
+// `trust_quotes` turns off the guess about rows, and nothing else.
 import csv
-import ./fields
+import ./guesses
 import ./readings { Reading }
 import ./settings_file { Acquirer, Delimited, Fields, Separator }
 
@@ -22,8 +26,7 @@ pub fn read_header(lines: [[u8]], layout: Delimited, acquirer: Acquirer) -> (Hea
     fail BadHeader { reason: e.reason }
   }
 
-  if names.any(name => is_date(name.trim(), acquirer))
-      or looks_like_record(names.join(layout.separator), layout.separator, names.size, acquirer) {
+  if guesses.header_hides_record(names, layout.separator, acquirer) {
     fail BadHeader { reason: "it seems to have a record in it" }
   }
 
@@ -70,43 +73,48 @@ pub fn Header.row_size(self, lines: [[u8]]) -> Size {
   if cells.size == @width { size } else { 1 }
 }
 
-// Whether the lines of one row could just as well be several records between two stray quotes.
-pub fn Header.may_hide_record(self, lines: [[u8]], acquirer: Acquirer) -> Bool {
-  claim result or every line in lines { @read_row(line, acquirer) is not :record(_) }
-  claim if @trust_quotes and result {
-    any line in lines { @read_row(line, acquirer) is :record(_) }
+// Reads a line as a whole row.
+pub fn Header.read_line(self, line: [u8], acquirer: Acquirer) -> Reading {
+  claim (result is :skipped) == is_blank(line)
+
+  if is_blank(line) { return :skipped }
+
+  cells = @cells_of(line) catch e { return :unreadable(e.reason) }
+  if @suspects_record([line], cells, acquirer) {
+    return :unreadable("a quoted cell seems to have a record in it")
   }
 
-  if lines.any(line => @read_row(line, acquirer) is :record(_)) { return true }
-  if @trust_quotes { return false }
-
-  unquoted = lines.map(line => line.utf8_lossy().replace(`"`, ""))
-  if unquoted.count(line => looks_like_record(line, @separator, @width, acquirer)) > 1 {
-    return true
-  }
-
-  _ = @cells_of(lines.join("\n"), acquirer) catch _ { return true }
-  false
+  @read_cells(cells, acquirer)
 }
 
-pub fn Header.read_row(self, row: [u8], acquirer: Acquirer) -> Reading {
-  claim (result is :skipped) == is_blank(row)
+// Reads a row of several lines. Returns none if they could just as well be several records between
+// two stray quotes.
+pub fn Header.read_long_row(self, lines: [[u8]], acquirer: Acquirer) -> Reading? {
+  claim result is not some(:skipped)
+  claim result is none or every line in lines { @read_line(line, acquirer) is not :record(_) }
+  claim if @trust_quotes and result is none {
+    any line in lines { @read_line(line, acquirer) is :record(_) }
+  }
 
-  if is_blank(row) { return :skipped }
+  if lines.any(line => @read_line(line, acquirer) is :record(_)) { return none }
 
-  cells = @cells_of(row, acquirer) catch e { return :unreadable(e.reason) }
+  cells = @cells_of(lines.join("\n")) catch e { return :unreadable(e.reason) }
+  if @suspects_record(lines, cells, acquirer) { return none }
+  @read_cells(cells, acquirer)
+}
+
+fn Header.suspects_record(self, lines: [[u8]], cells: [Text], acquirer: Acquirer) -> Bool {
+  not @trust_quotes and guesses.row_hides_record(lines, cells, @separator, acquirer)
+}
+
+fn Header.read_cells(self, cells: [Text], acquirer: Acquirer) -> Reading {
   readings.of_cells(@positions.map(position => copy cells[position]), acquirer)
 }
 
-fn Header.cells_of(self, row: [u8], acquirer: Acquirer) -> List<Text> {
+fn Header.cells_of(self, row: [u8]) -> List<Text> {
   cells = split_cells(row, @separator)
   if cells.size != @width {
     fail BadRow { reason: "it has {cells.size.with_noun("cell", "cells")}, and not {@width}" }
-  }
-
-  if not @trust_quotes
-      and cells.any(cell => looks_like_record(cell, @separator, @width, acquirer)) {
-    fail BadRow { reason: "a quoted cell seems to have a record in it" }
   }
 
   cells
@@ -126,44 +134,4 @@ fn split_cells(row: [u8], separator: Separator) -> List<Text> {
   var reader = csv.reader_with_blank_lines(text, separator[0])
   _ = reader.next() catch e { fail BadRow { reason: "{e.kind.message()}" } }
   reader.row
-}
-
-// A hidden record may be damaged too, so any three of its five signs are enough. An address or a
-// note seldom has more than the first two.
-fn looks_like_record(text: Str, separator: Separator, width: Size, acquirer: Acquirer) -> Bool {
-  separators = text.bytes.count(byte => byte == separator[0])
-  if separators < 2 { return false }
-
-  parts = text.lines().flat_map(line => line.split_text(separator).map(part => part.trim()))
-  has_line_break = text.has('\n')
-  is_coded = parts.any(part => acquirer.cycles.has(part))
-  is_dated =
-    parts.any(part => is_date(part, acquirer) or (not has_line_break and has_date(part, acquirer)))
-
-  // In cents, a postal code passes for an amount, so a number needs more than an address has.
-  counts_amounts = acquirer.amounts is not :cents
-    or is_coded
-    or is_dated
-    or text.lines().any(line => line.count(separator) >= width - 1)
-  has_amount = counts_amounts and parts.any(part => is_amount(part, acquirer))
-
-  signs = [has_line_break, separators >= width - 1, is_coded, is_dated, has_amount]
-  signs.count(is_there => is_there) >= 3
-}
-
-fn is_date(part: [u8], acquirer: Acquirer) -> Bool {
-  fields.parse_date(part, acquirer.dates) is not none
-}
-
-// Where a line ending is missing, one row's last cell is joined to the next one's first.
-fn has_date(part: [u8], acquirer: Acquirer) -> Bool {
-  size = acquirer.dates.size
-  is_date(part.first_items(size), acquirer) or is_date(part.last_items(size), acquirer)
-}
-
-// In cents, a date or a cycle's code can be a number too, but one part is only one sign.
-fn is_amount(part: Str, acquirer: Acquirer) -> Bool {
-  fields.parse_cents(part, acquirer.amounts) is not none
-    and not is_date(part, acquirer)
-    and not acquirer.cycles.has(part)
 }

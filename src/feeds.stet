@@ -161,7 +161,7 @@ fn parse_rows(lines: Lines, first: Size, header: Header, acquirer: Acquirer) -> 
   // A line that's a record by itself is read as that record. If it's part of a row of several
   // lines, it's listed instead.
   claim every at in first..lines.finished_count {
-    if header.read_row(lines.all[at], acquirer) is :record(record) {
+    if header.read_line(lines.all[at], acquirer) is :record(record) {
       result.has_record(at + 1, record)
         or (result.lists(at + 1) and is_in_long_row(lines.all, first, at, header))
     }
@@ -191,7 +191,7 @@ fn parse_rows(lines: Lines, first: Size, header: Header, acquirer: Acquirer) -> 
     }
 
     invariant every done in first..at {
-      if header.read_row(lines.all[done], acquirer) is :record(record) {
+      if header.read_line(lines.all[done], acquirer) is :record(record) {
         feed.has_record(done + 1, record)
           or (feed.lists(done + 1) and is_in_long_row(lines.all, first, done, header))
       }
@@ -200,13 +200,12 @@ fn parse_rows(lines: Lines, first: Size, header: Header, acquirer: Acquirer) -> 
     size = header.row_size(lines.all[at..])
     if at + size > lines.finished_count { break }
 
-    row_lines = lines.all[at..at + size]
     if size == 1 {
-      feed.add(at, header.read_row(lines.all[at], acquirer))
-    } else if header.may_hide_record(row_lines, acquirer) {
-      feed.hold_back(at, at + size)
+      feed.add(at, header.read_line(lines.all[at], acquirer))
+    } else if header.read_long_row(lines.all[at..at + size], acquirer) is some(reading) {
+      feed.add(at, reading)
     } else {
-      feed.add(at, header.read_row(row_lines.join("\n"), acquirer))
+      feed.hold_back(at, at + size)
     }
 
     at += size
