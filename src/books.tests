@@ -129,14 +129,17 @@ test "one transaction that can't have a ruling stops them all" {
 
   expect book.rule(:won, january(7), ["T2", "T3"]) fails RulingRefused {
     transaction: "T3",
-    reason: :too_early,
+    reason: :before_second_chargeback,
   }
 
   expect book == before
 
   // The date is checked even where the ruling would be passed over.
   expect book.rule(:won, january(8), ["T2", "T3", "T2"]).size == 2
-  expect book.rule(:won, january(7), ["T3"]) fails RulingRefused { reason: :too_early, .. }
+  expect book.rule(:won, january(7), ["T3"]) fails RulingRefused {
+    reason: :before_second_chargeback,
+    ..,
+  }
 }
 
 test "one transaction that can't be extended stops them all" {
@@ -150,7 +153,7 @@ test "one transaction that can't be extended stops them all" {
 
   expect book.extend(january(12), ["T1", "T2"]) fails ExtensionRefused {
     transaction: "T2",
-    reason: :too_early,
+    reason: :before_opening_deadline,
   }
 
   expect book == before

@@ -109,7 +109,7 @@ pub spec fn Case.is_settled_from(self, earlier: Case, date: Date) -> Bool {
   if earlier.is_settled() or cents <= 0 or earlier.deadline > date { return self == earlier }
 
   @has_same_records(earlier)
-    and @events == earlier.events + [Event { kind: :won, date, cents }]
+    and @events == earlier.events + [Event { kind: :settled, date, cents }]
     and @disputed_cents() == earlier.disputed_cents() - cents
     and @won_cents() == earlier.won_cents() + cents
     and @ruling() == earlier.ruling()
@@ -158,7 +158,7 @@ pub spec fn Case.allows_deadline(self, date: Date) -> Bool {
   date >= (@extended_from else @deadline)
     and (@representment is not some(answer) or answer.date <= date)
     and (every late in @voided { late.date > date })
-    and every event in @events { event.kind is not :won or event.date >= date }
+    and every event in @events { event.kind is not :settled or event.date >= date }
 }
 
 // Whether this case is `earlier` with `date` as its deadline, and no other change.

@@ -8,30 +8,33 @@ import ./records { Cents, Cycle, Entry, Outcome, Record, RecordKey, Rejection }
 // The card network's decision on a second chargeback.
 pub type Ruling = won | lost
 
-pub type RulingRefusal = no_second_chargeback | too_early | superseded(on: Date)
+pub type RulingRefusal = no_second_chargeback | before_second_chargeback | superseded(on: Date)
 
 pub fn RulingRefusal.message(self) -> Text {
   match self {
     :no_second_chargeback => "it has no second chargeback"
-    :too_early => "its second chargeback is dated after the ruling"
+    :before_second_chargeback => "its second chargeback is dated after the ruling"
     :superseded(date) => "the ruling that stands is the opposite, and is dated {date}"
   }
 }
 
 pub table ExtensionRefusal | message: Str {
   no_case                  | "there's no such case"
-  too_early                | "that's before the deadline that it opened with"
+  before_opening_deadline  | "that's before the deadline that it opened with"
   answer_would_be_late     | "its representment stands, and is dated after that"
   voided_would_be_in_time  | "it has a voided representment that would then be in time"
   settled_earlier          | "it was settled before that date"
 }
 
 pub table EventKind | title: Str   | ruling: Ruling? {
-  won               | "won"        | none
+  settled           | "won"        | none
   taken_back        | "taken back" | none
   ruled_won         | "ruled won"  | :won
   ruled_lost        | "ruled lost" | :lost
 }
+
+// The saved book, like the report, says "won" for an unanswered part that was settled.
+pub EventKind is Json { settled as "won" }
 
 // Something that decided a part of a case, with the amount at the time.
 pub data Event { kind: EventKind, date: Date, cents: Cents }
@@ -62,10 +65,10 @@ pub type Case {
   // A case is settled at most once, and not before its deadline. A representment that comes after
   // that is the very next event, since there can't be a second chargeback yet. A ruling is on the
   // whole of a second chargeback, and isn't dated before it.
-  claim @events.count(event => event.kind is :won) <= 1
+  claim @events.count(event => event.kind is :settled) <= 1
   claim every at, event in @events {
     match event.kind {
-      :won => event.date >= @deadline
+      :settled => event.date >= @deadline
         and event.cents
           == if @events.get(1)?.kind == :taken_back {
             @chargeback.cents
@@ -73,7 +76,7 @@ pub type Case {
             @chargeback.cents - (@representment?.cents else 0)
           }
       :taken_back => at == 1
-        and @events[0].kind is :won
+        and @events[0].kind is :settled
         and @representment is some(answer)
         and event.date == answer.date
         and event.cents == answer.cents
@@ -83,8 +86,8 @@ pub type Case {
     }
   }
 
-  // No ruling overturns one with a later date. An older program allowed that, so a saved case's
-  // rulings may be in any order.
+  // No ruling overturns one with a later date. This is claimed of new events only, since an older
+  // book's rulings may be in any order.
   claim every method {
     every at in (old @events).size..@events.size {
       @events[at].kind.ruling is none or not has_ruling_after(@events[..at], @events[at].date)
@@ -135,11 +138,11 @@ fn Case.unanswered_cents(self) -> Int { @chargeback.cents - (@representment?.cen
 
 fn Case.second_cents(self) -> Int { @second_chargeback?.cents else 0 }
 
-pub fn Case.is_settled(self) -> Bool { @events.any(event => event.kind is :won) }
+pub fn Case.is_settled(self) -> Bool { @events.any(event => event.kind is :settled) }
 
 pub fn Case.ruling(self) -> Ruling? { (try @standing_ruling()).kind.ruling }
 
-// It's the last one that was entered, even if an older program took them out of order.
+// It's the last one that was entered, even if an older book has them out of order.
 fn Case.standing_ruling(self) -> Event? {
   @events.last_where(event => event.kind.ruling is not none)
 }
@@ -223,11 +226,13 @@ pub fn Case.settle(edit self, date: Date) -> Entry? {
   if date < @deadline { return none }
 
   part = try @awaiting_settlement()
-  @events.push(Event { kind: :won, date, cents: part.cents })
+  @events.push(Event { kind: :settled, date, cents: part.cents })
   part
 }
 
-// Returns the reason why the case can't have this ruling on `date`, if there is one.
+// Returns the reason why the case can't have this ruling on `date`, if there is one. The order of
+// the checks chooses the message. A date that's before the opposite ruling may be before the second
+// chargeback too, and the message then gives the ruling's date, since that's the one to reach.
 pub fn Case.check_ruling(self, ruling: Ruling, date: Date) -> RulingRefusal? {
   claim (result is none) == @allows_ruling(ruling, date)
 
@@ -238,7 +243,7 @@ pub fn Case.check_ruling(self, ruling: Ruling, date: Date) -> RulingRefusal? {
     return :superseded(standing.date)
   }
 
-  if date < second.date { :too_early } else { none }
+  if date < second.date { :before_second_chargeback } else { none }
 }
 
 // Enters a ruling, and returns the second chargeback that it decides. Returns none if the same
@@ -260,14 +265,15 @@ pub fn Case.rule(edit self, ruling: Ruling, date: Date) -> Entry? {
   second
 }
 
-// Returns the reason why the case can't have `date` as its deadline, if there is one.
+// Returns the reason why the case can't have `date` as its deadline, if there is one. Of several,
+// it gives the first that's checked.
 pub fn Case.check_extension(self, date: Date) -> ExtensionRefusal? {
   claim (result is none) == @allows_deadline(date)
 
-  if date < @opening_deadline() { return :too_early }
+  if date < @opening_deadline() { return :before_opening_deadline }
   if @representment is some(answer) and answer.date > date { return :answer_would_be_late }
   if @voided.any(late => late.date <= date) { return :voided_would_be_in_time }
-  if @events.any(event => event.kind is :won and event.date < date) { return :settled_earlier }
+  if @events.any(event => event.kind is :settled and event.date < date) { return :settled_earlier }
   none
 }
 
@@ -290,6 +296,6 @@ pub fn Case.extend(edit self, date: Date) -> Date? {
 
 // Returns the reason why `answer` can't follow `answered`, if there is one.
 fn check_answer(answer: Entry, answered: Entry) -> Rejection? {
-  if answer.date < answered.date { return :too_early }
+  if answer.date < answered.date { return :before_what_it_answers }
   if answer.cents > answered.cents { :too_large } else { none }
 }

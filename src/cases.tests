@@ -42,10 +42,10 @@ test "no cycle comes twice" {
 
 test "an answer can't be earlier or larger than what it answers" {
   var case = charged_back()
-  expect case.add(:representment, entry("R1", 100_00, 3)) == :rejected(:too_early)
+  expect case.add(:representment, entry("R1", 100_00, 3)) == :rejected(:before_what_it_answers)
   expect case.add(:representment, entry("R1", 100_01, 5)) == :rejected(:too_large)
   _ = case.add(:representment, entry("R1", 60_00, 6))
-  expect case.add(:second_chargeback, entry("R1", 60_00, 5)) == :rejected(:too_early)
+  expect case.add(:second_chargeback, entry("R1", 60_00, 5)) == :rejected(:before_what_it_answers)
   expect case.add(:second_chargeback, entry("R1", 60_01, 7)) == :rejected(:too_large)
 }
 
@@ -74,7 +74,7 @@ test "a representment on a settled case comes out of what was won" {
   expect case.add(:representment, entry("R2", cents, 11)) == :taken_back
   expect case.disputed_cents() == 0 and case.won_cents() == 100_00 - cents
   expect case.events == [
-    Event { kind: :won, date: january(12), cents: 100_00 },
+    Event { kind: :settled, date: january(12), cents: 100_00 },
     Event { kind: :taken_back, date: january(11), cents },
   ]
 }
@@ -131,7 +131,7 @@ test "an extension replaces any earlier one, back to the deadline that the case 
   expect case.extend(january(30)) == january(11)
   expect case.extend(january(16)) == january(30)
   expect case.deadline == january(16) and case.extended_from == january(11)
-  expect case.check_extension(january(10)) == :too_early
+  expect case.check_extension(january(10)) == :before_opening_deadline
   expect case.extend(january(11)) == january(16) and case == charged_back()
 }
 

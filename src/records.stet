@@ -46,13 +46,13 @@ pub type Outcome =
   | voided(deadline: Date)
   | rejected(Rejection)
 
-pub table Rejection | message: Str {
-  no_case           | "no chargeback came before it"
-  before_holidays   | "it's dated before holidays_from"
-  no_deadline       | "its deadline would be after the year 9999"
-  past_holidays     | "its deadline is after holidays_through"
-  cycle_passed      | "the case has already had this cycle"
-  no_representment  | "no valid representment came before it"
-  too_early         | "it's dated before the record that it answers"
-  too_large         | "it's for more than the record that it answers"
+pub table Rejection      | message: Str {
+  no_case                | "no chargeback came before it"
+  before_holidays        | "it's dated before holidays_from"
+  no_deadline            | "its deadline would be after the year 9999"
+  past_holidays          | "its deadline is after holidays_through"
+  cycle_passed           | "the case has already had this cycle"
+  no_representment       | "no valid representment came before it"
+  before_what_it_answers | "it's dated before the record that it answers"
+  too_large              | "it's for more than the record that it answers"
 }
