@@ -3,7 +3,7 @@ import maps
 import time { Date }
 import ./calendar { Calendar }
 import ./cases { Case, ExtensionRefusal, Ruling, RulingRefusal }
-import ./records { Entry, Id, RecordKey, Outcome, Record }
+import ./records { Cents, Entry, Id, RecordKey, Outcome, Record }
 
 pub type Book {
   pub readonly cases: Map<Id, Case> = Map(),
@@ -58,19 +58,32 @@ pub fn Book.won_cents(self) -> i128 { maps.sum(@cases, case => case.won_cents())
 // A case's unanswered part, or its second chargeback. The two are decided separately.
 pub data Part {
   transaction: Id,
-  entry: Entry,
-  is_overturned: Bool = false,  // Whether a ruling on it has just replaced the opposite one.
+  date: Date,  // An unanswered part's deadline, or a second chargeback's own date.
+  cents: Cents,
+  acquirer: Id,
+  reference: Id,
+}
+
+fn Part.unanswered(transaction: Id, case: Case, cents: Cents) -> Part {
+  Entry { acquirer, reference, .. } = case.chargeback
+  Part { transaction, date: case.deadline, cents, acquirer, reference }
+}
+
+fn Part.second_chargeback(transaction: Id, take second: Entry) -> Part {
+  Entry { acquirer, reference, cents, date } = take second
+  Part { transaction, date, cents, acquirer, reference }
 }
 
 pub fn Book.awaiting_settlement(self) -> List<Part> {
-  @cases.filter_map((transaction, case) => Part {
-    transaction,
-    entry: try case.awaiting_settlement(),
-  })
+  @cases.filter_map(
+    (transaction, case) => Part.unanswered(transaction, case, try case.cents_awaiting_settlement())
+  )
 }
 
 pub fn Book.awaiting_ruling(self) -> List<Part> {
-  @cases.filter_map((transaction, case) => Part { transaction, entry: try case.awaiting_ruling() })
+  @cases.filter_map(
+    (transaction, case) => Part.second_chargeback(transaction, try case.awaiting_ruling())
+  )
 }
 
 spec fn Book.has_original_of(self, record: Record) -> Bool {
@@ -215,13 +228,16 @@ pub fn Book.settle(edit self, date: Date) -> List<Part> {
 
   var won = List<Part>()
   for transaction, edit case in @cases {
-    entry = case.settle(date) else continue
-    @disputed_cents -= entry.cents
-    won.push(Part { transaction, entry })
+    cents = case.settle(date) else continue
+    @disputed_cents -= cents
+    won.push(Part.unanswered(transaction, case, cents))
   }
 
   won
 }
+
+// A second chargeback that a ruling has decided, and whether that replaced the opposite result.
+pub data Ruled { part: Part, is_overturned: Bool }
 
 pub data RulingRefused { transaction: Id, reason: RulingRefusal }
 
@@ -232,7 +248,7 @@ fn Book.check_ruling(self, transaction: Id, ruling: Ruling, date: Date) -> Rulin
 
 // Enters a ruling on all of these cases or on none, and returns the second chargebacks that it
 // decides.
-pub fn Book.rule(edit self, ruling: Ruling, date: Date, transactions: [Id]) -> List<Part> {
+pub fn Book.rule(edit self, ruling: Ruling, date: Date, transactions: [Id]) -> List<Ruled> {
   claim succeeds == every transaction in transactions {
     (old @cases).get(transaction) is some(case) and case.allows_ruling(ruling, date)
   }
@@ -256,7 +272,7 @@ pub fn Book.rule(edit self, ruling: Ruling, date: Date, transactions: [Id]) -> L
     }
   }
 
-  var ruled = List<Part>()
+  var ruled = List<Ruled>()
   for at, transaction in transactions {
     invariant every id, was in old @cases {
       @cases.get(id) is some(case)
@@ -271,9 +287,9 @@ pub fn Book.rule(edit self, ruling: Ruling, date: Date, transactions: [Id]) -> L
     is_overturned = case.ruling() is not none
 
     // allow(slow-guard): it only looks through this case's own history.
-    entry = case.rule(ruling, date) else continue
-    if not is_overturned { @disputed_cents -= entry.cents }
-    ruled.push(Part { transaction, entry, is_overturned })
+    second = case.rule(ruling, date) else continue
+    if not is_overturned { @disputed_cents -= second.cents }
+    ruled.push(Ruled { part: Part.second_chargeback(transaction, second), is_overturned })
   }
 
   ruled

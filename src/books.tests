@@ -113,6 +113,29 @@ test "a day that no record has reached can't be settled, and a voided record cou
   expect book.disputed_cents == 0 and book.won_cents() == 100_00 and book.open_cases() == 0
 }
 
+test "an unanswered part is listed at its deadline, under its chargeback's reference" {
+  var book = book_with_case()
+  deadline = january(each(11, 16))
+  answered = each(0, 60_00)
+  _ = book.extend(deadline, ["T1"])
+  if answered > 0 {
+    _ = book.add_record(record("T1", :representment, "R2", answered, 5))
+  }
+
+  _ = book.add_record(record("T1", :representment, "R3", 100_00, 29))  // So the files are in.
+
+  part = Part {
+    transaction: "T1",
+    date: deadline,
+    cents: 100_00 - answered,
+    acquirer: "north",
+    reference: "R1",
+  }
+
+  expect book.awaiting_settlement() == [part]
+  expect book.settle(each(deadline, january(29))) == [part]
+}
+
 test "one transaction that can't have a ruling stops them all" {
   var book = book_with_case()
   for (id, day) in [("T2", 6), ("T3", 8)] {
@@ -196,7 +219,7 @@ test "it agrees too as the ends of the holidays move" (
 }
 
 fn amounts(parts: [Part]) -> List<(Id, Int)> {
-  parts.map(part => (part.transaction, Int(part.entry.cents)))
+  parts.map(part => (part.transaction, Int(part.cents)))
 }
 
 // Case a is a fair way along, so that the steps after these often have something to decide.
@@ -229,7 +252,7 @@ test "it agrees too as cases are decided, which changes no record's verdict" (st
         transactions: List<Id> = names.map(name => name.name)
         ruled = some(book.rule(ruling, january(day), transactions)) catch _ { none }
         expect ruled.map(
-          parts => parts.map(part => (part.transaction, Int(part.entry.cents), part.is_overturned))
+          all => all.map(one => (one.part.transaction, Int(one.part.cents), one.is_overturned))
         ) == model.rule(ruling, january(day), transactions)
       }
       :extend(day, names) => {

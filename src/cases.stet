@@ -114,7 +114,7 @@ pub fn Case.cycle(self) -> Cycle {
 
 pub fn Case.disputed_cents(self) -> Int {
   claim 0 <= result <= @chargeback.cents
-  claim result == (@awaiting_settlement()?.cents else 0) + (@awaiting_ruling()?.cents else 0)
+  claim result == (@cents_awaiting_settlement() else 0) + (@awaiting_ruling()?.cents else 0)
 
   unanswered = if @is_settled() { 0 } else { @unanswered_cents() }
   unanswered + if @ruling() is none { @second_cents() } else { 0 }
@@ -147,11 +147,9 @@ fn Case.standing_ruling(self) -> Event? {
   @events.last_where(event => event.kind.ruling is not none)
 }
 
-// Returns the unanswered part if it's in dispute, as the chargeback with that amount, dated at the
-// deadline.
-pub fn Case.awaiting_settlement(self) -> Entry? {
-  if @is_settled() { return none }
-  Entry { ..@chargeback, cents: try Cents.of(@unanswered_cents()), date: @deadline }
+// Returns the amount of the unanswered part if it's in dispute.
+pub fn Case.cents_awaiting_settlement(self) -> Cents? {
+  if @is_settled() { none } else { Cents.of(@unanswered_cents()) }
 }
 
 // Returns the second chargeback if it's in dispute.
@@ -218,16 +216,17 @@ pub fn Case.add(edit self, cycle: Cycle, entry: Entry) -> Outcome {
   :new_cycle
 }
 
-// Wins the unanswered part, if it's in dispute and `date` has reached its deadline, and returns it.
-pub fn Case.settle(edit self, date: Date) -> Entry? {
+// Wins the unanswered part, if it's in dispute and `date` has reached its deadline, and returns its
+// amount.
+pub fn Case.settle(edit self, date: Date) -> Cents? {
   claim @is_settled_from(old self, date)
-  claim result == if @deadline <= date { (old self).awaiting_settlement() } else { none }
+  claim result == if @deadline <= date { (old self).cents_awaiting_settlement() } else { none }
 
   if date < @deadline { return none }
 
-  part = try @awaiting_settlement()
-  @events.push(Event { kind: :settled, date, cents: part.cents })
-  part
+  cents = try @cents_awaiting_settlement()
+  @events.push(Event { kind: :settled, date, cents })
+  cents
 }
 
 // Returns the reason why the case can't have this ruling on `date`, if there is one. The order of

@@ -52,7 +52,7 @@ test "an answer can't be earlier or larger than what it answers" {
 test "an unanswered part is won once, and not before its deadline" {
   var case = charged_back()
   expect case.settle(january(10)) is none and case == charged_back()
-  expect case.settle(january(each(11, 29))) == entry("R1", 100_00, 11)
+  expect case.settle(january(each(11, 29))) == 100_00
   expect not case.is_open() and case.won_cents() == 100_00
   expect case.settle(january(30)) is none and case.events.size == 1
 }
@@ -103,7 +103,7 @@ test "a ruling decides only the second chargeback, and the case is open until it
   expect case.disputed_cents() == 40_00 and case.won_cents() == ruled_cents
   expect case.awaiting_ruling() is none
 
-  expect case.settle(january(11)) == entry("R1", 40_00, 11)
+  expect case.settle(january(11)) == 40_00
   expect not case.is_open() and case.won_cents() == 40_00 + ruled_cents
 }
 
@@ -141,7 +141,7 @@ test "answers and settling go by the extended deadline" {
   expect case.settle(january(15)) is none
   expect case.add(:representment, entry("R1", 60_00, 17)) == :voided(january(16))
   expect case.add(:representment, entry("R2", 60_00, 16)) == :new_cycle
-  expect case.settle(january(16)) == entry("R1", 40_00, 16)
+  expect case.settle(january(16)) == 40_00
 }
 
 test "a deadline can't go back to before a representment that stands" {

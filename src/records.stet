@@ -15,7 +15,7 @@ pub table Cycle     | step: Int | title: Str {
   second_chargeback | 3         | "second chargeback"
 }
 
-// The part of a record that a case keeps.
+// What a case keeps of a record, exactly as it was sent.
 pub data Entry { acquirer: Id, reference: Id, cents: Cents, date: Date }
 pub Entry is Json
 

@@ -1,11 +1,11 @@
 // The text that people read.
 import time { Date }
 import unicode
-import ./books { Book, Extension, Part }
+import ./books { Book, Extension, Part, Ruled }
 import ./cases { Case, Ruling }
 import ./fields { format_cents }
 import ./merge { Decision, Merged }
-import ./records { Cycle, Entry, Id, Outcome }
+import ./records { Cents, Cycle, Entry, Id, Outcome }
 
 table Section | title: Str {
   new_cases   | "New cases"
@@ -50,7 +50,7 @@ pub fn of_merge(merged: Merged, file_names: [Text], book: Book) -> Text {
 fn decision_row(decision: Decision, file_name: Str) -> List<Text> {
   record = decision.row.record
   var row: List<Text> = [record.transaction]
-  row.append(entry_cells(record.cycle, record.entry))
+  row.append(record_cells(record.cycle, record.entry))
   row.push("{file_name}:{decision.row.line}")
 
   match decision.outcome {
@@ -74,15 +74,22 @@ pub fn of_settlement(take won: List<Part>, book: Book) -> Text {
   parts_table("Won", won) + summary(book)
 }
 
-pub fn of_ruling(ruling: Ruling, take ruled: List<Part>, book: Book) -> Text {
-  parts_table("Ruled {ruling.name}", ruled) + summary(book)
+pub fn of_ruling(ruling: Ruling, take ruled: List<Ruled>, book: Book) -> Text {
+  ruled.sort_by(one => order_of(one.part))
+  rows = ruled.map(one => {
+    row = part_cells(one.part)
+    if one.is_overturned { row + ["overturned"] } else { row }
+  })
+
+  titled_table("Ruled {ruling.name}", rows, [:left, :left, :right]) + summary(book)
 }
 
 pub fn of_extension(take extended: List<Extension>, book: Book) -> Text {
   extended.sort_by(extension => extension.transaction[..])
   rows = extended.map(extension => {
     case = book.cases[extension.transaction]
-    entry_row(extension.transaction, Entry { ..case.chargeback, date: case.deadline })
+    Entry { acquirer, reference, cents, .. } = case.chargeback
+    cells(extension.transaction, case.deadline, cents, acquirer, reference)
       + ["was {extension.replaced}"]
   })
 
@@ -97,29 +104,26 @@ pub fn of_due(book: Book) -> Text {
 }
 
 fn parts_table(title: Str, take parts: List<Part>) -> Text {
-  parts.sort_by(part => (part.entry.date, part.transaction[..]))
-  rows = parts.map(part => {
-    row = entry_row(part.transaction, part.entry)
-    if part.is_overturned { row + ["overturned"] } else { row }
-  })
-
-  titled_table(title, rows, [:left, :left, :right])
+  parts.sort_by(part => order_of(part))
+  titled_table(title, parts.map(part => part_cells(part)), [:left, :left, :right])
 }
+
+fn order_of(part: Part) -> (Date, Str) { (part.date, part.transaction[..]) }
 
 // Gives a case's state, its records in order of date, and then its events as they happened.
 pub fn of_case(transaction: Id, case: Case) -> Text {
   var history = List<(Date, List<Text>)>()
-  history.push((case.chargeback.date, entry_cells(:chargeback, case.chargeback)))
+  history.push((case.chargeback.date, record_cells(:chargeback, case.chargeback)))
   if case.representment is some(answer) {
-    history.push((answer.date, entry_cells(:representment, answer)))
+    history.push((answer.date, record_cells(:representment, answer)))
   }
 
   if case.second_chargeback is some(second) {
-    history.push((second.date, entry_cells(:second_chargeback, second)))
+    history.push((second.date, record_cells(:second_chargeback, second)))
   }
 
   for late in case.voided {
-    history.push((late.date, entry_cells(:representment, late) + ["voided"]))
+    history.push((late.date, record_cells(:representment, late) + ["voided"]))
   }
 
   var rows = history.sorted_by(dated => dated.0).map(dated => dated.1)
@@ -134,10 +138,17 @@ pub fn of_case(transaction: Id, case: Case) -> Text {
   "{heading}\n{indented_table(rows, [:left, :left, :right])}"
 }
 
-fn entry_cells(cycle: Cycle, entry: Entry) -> List<Text> { entry_row(cycle.title, entry) }
+fn record_cells(cycle: Cycle, entry: Entry) -> List<Text> {
+  cells(cycle.title, entry.date, entry.cents, entry.acquirer, entry.reference)
+}
 
-fn entry_row(label: Str, entry: Entry) -> List<Text> {
-  [label, "{entry.date}", format_cents(entry.cents), entry.acquirer, entry.reference]
+fn part_cells(part: Part) -> List<Text> {
+  cells(part.transaction, part.date, part.cents, part.acquirer, part.reference)
+}
+
+// The columns that the tables have in common.
+fn cells(label: Str, date: Date, cents: Cents, acquirer: Id, reference: Id) -> List<Text> {
+  [label, "{date}", format_cents(cents), acquirer, reference]
 }
 
 const length_band = 200  // In bytes. The rows of any ordinary table are all in the first band.
