@@ -199,9 +199,9 @@ fn Book.open_case(edit self, record: Record, calendar: Calendar) -> Outcome {
   proved require not @cases.has(record.transaction) and not @filed_under.has(record.key())
 
   if record.cycle is not :chargeback { return :rejected(:no_case) }
-  if not calendar.has_begun_by(record.entry.date) { return :rejected(:before_holidays) }
+  if not calendar.knows_holidays_from(record.entry.date) { return :rejected(:before_holidays) }
   deadline = calendar.deadline(record.entry.date) else return :rejected(:no_deadline)
-  if not calendar.covers(deadline) { return :rejected(:past_holidays) }
+  if not calendar.knows_holidays_through(deadline) { return :rejected(:past_holidays) }
 
   @cases[record.transaction] = Case(record.entry, deadline)
   @disputed_cents += record.entry.cents

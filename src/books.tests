@@ -66,23 +66,25 @@ test "a chargeback on the last possible date is rejected" {
   var book = Book(), last = record("T1", :chargeback, "R1", 100_00, 4)
   last.entry.date = date("9999-12-31")
   expect book.add_record(last) == :rejected(:no_deadline)
-  expect book.add(last, Calendar(5, [], january(29))) == :rejected(:no_deadline)
+  expect book.add(last, Calendar(5, [], holidays_through: january(29))) == :rejected(:no_deadline)
 }
 
 test "a deadline may be on the last day that the holidays cover, and no later" {
   var book = Book()
   sent = record("T1", :chargeback, "R1", 100_00, 4)
-  expect book.add(sent, Calendar(5, [], january(each(1, 4, 10)))) == :rejected(:past_holidays)
-  expect book.add(sent, Calendar(5, [january(6)], january(11))) == :rejected(:past_holidays)
+  expect book.add(sent, Calendar(5, [], holidays_through: january(each(1, 4, 10))))
+    == :rejected(:past_holidays)
+  expect book.add(sent, Calendar(5, [january(6)], holidays_through: january(11)))
+    == :rejected(:past_holidays)
   expect book == Book()
-  expect book.add(sent, Calendar(5, [], january(11))) == :new_case
+  expect book.add(sent, Calendar(5, [], holidays_through: january(11))) == :new_case
 }
 
 test "a chargeback may be on the first day that the holidays cover, and no earlier" {
   var book = Book()
   sent = record("T1", :chargeback, "R1", 100_00, 4)
   last_day = each(none, some(january(6)), some(january(29)))
-  expect book.add(sent, Calendar(5, [], last_day, holidays_from: january(5)))
+  expect book.add(sent, Calendar(5, [], holidays_from: january(5), holidays_through: last_day))
     == :rejected(:before_holidays)
   expect book == Book()
   expect book.add(sent, Calendar(5, [], holidays_from: january(4))) == :new_case
@@ -90,7 +92,8 @@ test "a chargeback may be on the first day that the holidays cover, and no earli
 
 test "a case goes on as before when the holidays don't cover it" {
   var book = book_with_case()
-  calendar = each(Calendar(5, [], january(1)), Calendar(5, [], holidays_from: january(29)))
+  calendar =
+    each(Calendar(5, [], holidays_through: january(1)), Calendar(5, [], holidays_from: january(29)))
   expect book.add(record("T2", :chargeback, "R1", 100_00, 20), calendar) == :duplicate("T1")
   expect book.add(record("T1", :chargeback, "R2", 100_00, 20), calendar) == :rejected(:cycle_passed)
   expect book.add(record("T1", :representment, "R2", 100_00, 12), calendar) == :voided(january(11))
@@ -212,7 +215,7 @@ test "it agrees too as the ends of the holidays move" (
     model.holidays_from = first_day.map(day => january(day))
     model.holidays_through = last_day.map(day => january(day))
     outcome =
-      book.add(sample.record(), Calendar(5, [], model.holidays_through, model.holidays_from))
+      book.add(sample.record(), Calendar(5, [], model.holidays_from, model.holidays_through))
     expect verdict_of(outcome) == model.add(sample.record())
     expect book.disputed_cents == model.disputed_cents()
   }

@@ -16,8 +16,8 @@ const last_day = 2_932_896  // 9999-12-31
 pub fn Calendar.new(
   response_days: ResponseDays,
   holidays: [Date],
-  holidays_through: Date? = none,
   holidays_from: Date? = none,
+  holidays_through: Date? = none,
 ) -> Calendar {
   claim result.response_days == response_days
   claim result.holidays_from == holidays_from and result.holidays_through == holidays_through
@@ -27,13 +27,13 @@ pub fn Calendar.new(
   Calendar { response_days, holidays: days_off, holidays_from, holidays_through }
 }
 
-// Whether the holidays are known from this day, so that a deadline can be counted from it.
-pub fn Calendar.has_begun_by(self, day: Date) -> Bool {
+// A deadline can only be counted from a day for which this is true.
+pub fn Calendar.knows_holidays_from(self, day: Date) -> Bool {
   @holidays_from is not some(first) or day >= first
 }
 
-// Whether the holidays are known up to this day, so that a deadline on it can be trusted.
-pub fn Calendar.covers(self, day: Date) -> Bool {
+// A deadline can only be trusted on a day for which this is true.
+pub fn Calendar.knows_holidays_through(self, day: Date) -> Bool {
   @holidays_through is not some(last) or day <= last
 }
 

@@ -8,7 +8,7 @@ import ./model { Model, Sample }
 shared type WatchedBook { book: Book = Book() }
 
 fn WatchedBook.add(edit self, sent: Record) -> Outcome {
-  @book.add(sent, Calendar(5, [], date("2027-12-31"), holidays_from: date("2027-01-01")))
+  @book.add(sent, Calendar(5, [], date("2027-01-01"), date("2027-12-31")))
 }
 
 fn WatchedBook.settle(edit self, day: Date) fails books.FilesNotIn { _ = @book.settle(day) }

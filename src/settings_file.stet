@@ -85,7 +85,7 @@ pub fn Settings.calendar(self) -> Calendar {
   claim result.response_days == @response_days and result.counts_weekdays_except(@holidays)
   claim result.holidays_from == @holidays_from and result.holidays_through == @holidays_through
 
-  Calendar(@response_days, @holidays, @holidays_through, @holidays_from)
+  Calendar(@response_days, @holidays, @holidays_from, @holidays_through)
 }
 
 // Finds who sent a file, by how the last part of its path begins.
