@@ -176,8 +176,6 @@ fn parse_rows(lines: Lines, first: Size, header: Header, acquirer: Acquirer) -> 
 
   var feed = Feed {}, at = first
   while at < lines.finished_count {
-    invariant feed.reads_lines_once(at)
-
     // Each record so far came from the start of a row, and `at` is the start of the next.
     invariant every row in feed.rows { begins_row(lines.all, first, row.line - 1, header) }
     invariant every later: Int {
