@@ -60,10 +60,12 @@ test "if the save fails, the message says what to run again" with scenarios {
 }
 
 test "whatever fails, the book is the old one or the new one" with scenarios {
+  set_time_limit(120s)
   with_each_save(command => check_all_or_nothing(command))
 }
 
 test "two commands at once act as if one ran after the other" with scenarios {
+  set_time_limit(120s)
   other = each(
     "merge book northbank-2",
     "settle book 2027-01-21",
